@@ -1,0 +1,46 @@
+import json
+
+fn job_with(lists: Str) -> Text {
+  `{"sample_rate":8000,"recording":{"file":"take.wav","samples":100},` + lists + `}`
+}
+
+fn refusal(source: Str) -> Text {
+  _ = parse(source) catch e { return "{e}" }
+  "accepted"
+}
+
+test "a job with every list is read" {
+  job = parse(
+    job_with(
+      `"cuts":[{"start":90,"end":100}],"inserts":[{"at":100,"file":"outro.wav","samples":7}],`
+        + `"chapters":[{"at":99,"title":"End"}],"silences":[{"start":0,"end":100}]`
+    )
+  )
+  expect job == Job {
+    sample_rate: 8000,
+    recording: Recording { file: "take.wav", samples: 100 },
+    cuts: [Span { start: 90, end: 100 }],
+    inserts: [Insert { at: 100, file: "outro.wav", samples: 7 }],
+    chapters: [Mark { at: 99, title: "End" }],
+    silences: [Span { start: 0, end: 100 }],
+  }
+}
+
+test "a list that doesn't fit the recording is refused" {
+  (lists, reason) = each(
+    (`"cuts":[{"start":5,"end":101}]`, "a cut goes past the end"),
+    (`"cuts":[{"start":5,"end":5}]`, "has to end after it starts"),
+    (`"cuts":[{"start":-1,"end":5}]`, "cuts[0].start"),
+    (`"inserts":[{"at":101,"file":"a","samples":1}]`, "an insert is past the end"),
+    (`"inserts":[{"at":1,"file":"a","samples":0}]`, "inserts[0].samples"),
+    (`"inserts":[{"at":1,"file":"","samples":1}]`, "can't be empty"),
+    (`"chapters":[{"at":100,"title":"a"}]`, "a chapter mark is past"),
+    (`"silences":[{"start":5,"end":101}]`, "a silence goes past the end"),
+  )
+  expect refusal(job_with(lists)).contains(reason)
+}
+
+test "a misspelled or repeated list is refused" {
+  expect refusal(job_with(`"cut":[]`)).contains("cut")
+  expect parse(job_with(`"cuts":[{"start":1,"end":2}],"cuts":[]`)) fails json.Error { .. }
+}
