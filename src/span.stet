@@ -7,3 +7,44 @@ pub data Span { start: Size, end: Size } where start < end, "has to end after it
 pub Span is Json
 
 pub fn Span.size(self) -> Size { @end - @start }
+
+pub fn Span.has(self, sample: Int) -> Bool { @start <= sample < @end }
+
+pub spec fn covers(spans: [Span], sample: Int) -> Bool {
+  any span in spans { span.start <= sample < span.end }
+}
+
+pub spec fn are_ascending(spans: [Span]) -> Bool {
+  every j in 0..spans.size {
+    every i in 0..j { spans[i].end <= spans[j].start }
+  }
+}
+
+// Returns what `spans` leave of the first `size` samples. They may overlap, and be in any order.
+pub fn gaps(spans: [Span], size: Size) -> List<Span> {
+  proved require spans.all(span => span.end <= size)
+  claim are_ascending(result)
+  claim every gap in result { gap.end <= size }
+  claim every sample in 0..size { covers(result, sample) == not covers(spans, sample) }
+
+  sorted = spans.sorted_by(span => span.start)
+  var found = List<Span>(), reached: Size = 0
+  for at, span in sorted {
+    invariant reached <= size and are_ascending(found)
+    invariant every gap in found { gap.end <= reached }
+    invariant every done in sorted[..at] { done.end <= reached }
+    invariant every gap in found {
+      every later in sorted[at..] { gap.end <= later.start }
+    }
+
+    invariant every sample in 0..reached {
+      covers(found, sample) == not covers(sorted[..at], sample)
+    }
+
+    if reached < span.start { found.push(Span { start: reached, end: span.start }) }
+    reached = max(reached, span.end)
+  }
+
+  if reached < size { found.push(Span { start: reached, end: size }) }
+  found
+}

@@ -1,0 +1,63 @@
+// A slow and obvious version of the spec, which works a sample at a time, and small jobs to try it
+// on. It calls nothing of the program's.
+import ./job { Insert, Job, Mark, Recording }
+import ./span { Span }
+
+pub data Sample { file: Text, index: Int }
+
+// The recording is short, so that generated cuts, inserts and marks often meet.
+pub type Place = Int where 0 <= it < 40
+pub type Extent = Int where 1 <= it <= 12
+
+pub data Sketch {
+  cuts: List<(Place, Extent)>,
+  inserts: List<(Place, Extent)>,
+  marks: List<Place>,
+  silences: List<(Place, Extent)>,
+} where cuts.size <= 6, inserts.size <= 5, marks.size <= 6, silences.size <= 6
+
+const recorded_samples = 39
+
+fn spans_of(sketched: [(Place, Extent)]) -> List<Span> {
+  sketched
+    .filter(((start, _)) => start < recorded_samples)
+    .map(((start, size)) => Span { start, end: min(start + size, recorded_samples) })
+}
+
+pub fn Sketch.job(self) -> Job {
+  var inserts = List<Insert>(), chapters = List<Mark>()
+  for i, (at, samples) in @inserts { inserts.push(Insert { at, file: "insert-{i}.wav", samples }) }
+  for i, at in @marks {
+    if at < recorded_samples { chapters.push(Mark { at, title: "Chapter {i}" }) }
+  }
+
+  Job {
+    sample_rate: 1,
+    recording: Recording { file: "take.wav", samples: recorded_samples },
+    cuts: spans_of(@cuts),
+    inserts,
+    chapters,
+    silences: spans_of(@silences),
+  }
+}
+
+pub fn samples_of(file: Str, start: Int, end: Int) -> List<Sample> {
+  List.filled_by(end - start, i => Sample { file, index: start + i })
+}
+
+fn is_in(spans: [Span], index: Int) -> Bool { spans.any(each => each.start <= index < each.end) }
+
+pub fn episode(edits: Job) -> List<Sample> {
+  var samples = List<Sample>()
+  for index in 0..=edits.recording.samples {
+    for insert in edits.inserts {
+      if insert.at == index { samples.append(samples_of(insert.file, 0, insert.samples)) }
+    }
+
+    if index < edits.recording.samples and not is_in(edits.cuts, index) {
+      samples.push(Sample { file: edits.recording.file, index })
+    }
+  }
+
+  samples
+}

@@ -1,0 +1,151 @@
+// The edited timeline, which says where each sample of the episode comes from.
+import ./job { FileName, Insert, Job }
+import ./span { Span }
+
+pub type Source = recording(FileName) | insert(Insert)
+
+pub fn Source.file(self) -> Str {
+  match self {
+    :recording(file) => file
+    :insert(insert) => insert.file
+  }
+}
+
+// Some samples of one file. The span counts that file's samples.
+pub data Clip { source: Source, span: Span }
+
+// A clip, and the position in the episode at which it starts to play.
+pub data Segment { at: Size, clip: Clip }
+
+pub fn Segment.end(self) -> Int { @at + @clip.span.size() }
+pub fn Segment.is_recorded(self) -> Bool { @clip.source is :recording(_) }
+
+pub table EditError | message: LogLine {
+  nothing_left      | "the cuts leave nothing of the episode"
+  too_long          | "the episode has more samples than can be counted"
+}
+
+// Where a clip begins and ends in the recording. An insert takes up no room there.
+pub spec fn place_of(clip: Clip) -> (Int, Int) {
+  if clip.source is :insert(insert) {
+    (insert.at, insert.at)
+  } else {
+    (clip.span.start, clip.span.end)
+  }
+}
+
+pub spec fn plays(segments: [Segment], sample: Int) -> Bool {
+  any segment in segments {
+    segment.is_recorded() and segment.clip.span.start <= sample < segment.clip.span.end
+  }
+}
+
+pub spec fn inserted(segments: [Segment]) -> [Clip] {
+  segments.filter(segment => not segment.is_recorded()).map(segment => segment.clip)
+}
+
+pub type Timeline { pub readonly segments: List<Segment> = [], pub readonly size: Size = 0 }
+  // Each segment starts where the one before it ends.
+  claim every i, segment in @segments {
+    segment.at == if i == 0 { 0 } else { @segments[i - 1].end() }
+  }
+  claim @size == if @segments.is_empty() { 0 } else { @segments[@segments.size - 1].end() }
+
+  // No sample of the recording plays twice or out of order, and each insert is at its place.
+  claim every j in 0..@segments.size {
+    every i in 0..j {
+      place_of(@segments[i].clip).1 <= place_of(@segments[j].clip).0
+    }
+  }
+
+pub fn Timeline.of(edits: Job) -> Timeline {
+  // A sample plays if, and only if, it's in the recording and no cut has it.
+  claim if succeeds {
+    every sample: Int {
+      plays(result.segments, sample)
+        == (0 <= sample < edits.recording.samples and not span.covers(edits.cuts, sample))
+    }
+  }
+
+  // Each insert plays once, and whole.
+  claim if succeeds {
+    is_permutation(inserted(result.segments), edits.inserts.map(insert => whole(insert)))
+  }
+
+  claim if succeeds { result.size > 0 }
+
+  recording = Source.recording(edits.recording.file)
+  inserts = edits.inserts.sorted_by(insert => insert.at)
+  kept_spans = span.gaps(edits.cuts, edits.recording.samples)
+  var timeline = Timeline {}, next: Size = 0
+  for at, kept in kept_spans {
+    invariant next <= inserts.size
+    invariant inserted(timeline.segments) == inserts[..next].map(insert => whole(insert))
+    invariant at == kept_spans.size or timeline.reached() <= kept_spans[at].start
+    invariant next == inserts.size or timeline.reached() <= inserts[next].at
+    invariant every sample: Int {
+      plays(timeline.segments, sample) == span.covers(kept_spans[..at], sample)
+    }
+
+    var start = kept.start
+    while next < inserts.size and inserts[next].at < kept.end {
+      invariant next <= inserts.size and kept.start <= start < kept.end
+      invariant inserted(timeline.segments) == inserts[..next].map(insert => whole(insert))
+      invariant timeline.reached() <= start
+      invariant next == inserts.size or timeline.reached() <= inserts[next].at
+      invariant every sample: Int {
+        plays(timeline.segments, sample)
+          == (span.covers(kept_spans[..at], sample) or kept.start <= sample < start)
+      }
+
+      insert = inserts[next]
+      if start < insert.at {
+        timeline.add(Clip { source: recording, span: Span { start, end: insert.at } })
+        start = insert.at
+      }
+
+      timeline.add(whole(insert))
+      next += 1
+    }
+
+    timeline.add(Clip { source: recording, span: Span { start, end: kept.end } })
+  }
+
+  for at in next..inserts.size {
+    invariant inserted(timeline.segments) == inserts[..at].map(insert => whole(insert))
+    invariant at == inserts.size or timeline.reached() <= inserts[at].at
+    invariant every sample: Int {
+      plays(timeline.segments, sample) == span.covers(kept_spans, sample)
+    }
+
+    timeline.add(whole(inserts[at]))
+  }
+
+  proof permutation_map(inserts, edits.inserts, insert => whole(insert))
+  if timeline.size == 0 { fail EditError.nothing_left }
+  timeline
+}
+
+fn whole(insert: Insert) -> Clip {
+  claim result.source == :insert(insert)
+    and result.span.start == 0
+    and result.span.end == insert.samples
+
+  Clip { source: :insert(insert), span: Span { start: 0, end: insert.samples } }
+}
+
+// How far into the recording the timeline has got.
+spec fn Timeline.reached(self) -> Int {
+  if @segments.is_empty() { 0 } else { place_of(@segments[@segments.size - 1].clip).1 }
+}
+
+fn Timeline.add(edit self, clip: Clip) {
+  proved require @reached() <= place_of(clip).0
+  claim if succeeds {
+    @segments == old @segments + [Segment { at: old @size, clip }]
+  }
+
+  end = Size.of(@size + clip.span.size()) else fail EditError.too_long
+  @segments.push(Segment { at: @size, clip })
+  @size = end
+}
