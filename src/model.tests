@@ -61,3 +61,8 @@ pub fn episode(edits: Job) -> List<Sample> {
 
   samples
 }
+
+// The position in the episode of the first sample of the recording that's kept, from `mark` on.
+pub fn chapter_position(edits: Job, mark: Int) -> Int? {
+  episode(edits).find_where(sample => sample.file == edits.recording.file and sample.index >= mark)
+}

@@ -44,12 +44,23 @@ pub spec fn inserted(segments: [Segment]) -> [Clip] {
   segments.filter(segment => not segment.is_recorded()).map(segment => segment.clip)
 }
 
-pub type Timeline { pub readonly segments: List<Segment> = [], pub readonly size: Size = 0 }
+pub type Timeline {
+  pub readonly segments: List<Segment> = [],
+  pub readonly size: Size = 0,
+  // The segments without the inserts, so that a sample of the recording can be found quickly.
+  recorded: List<Segment> = [],
+}
+  claim @recorded == @segments.filter(segment => segment.is_recorded())
+  claim every j in 0..@recorded.size {
+    every i in 0..j { @recorded[i].clip.span.end <= @recorded[j].clip.span.start }
+  }
+
   // Each segment starts where the one before it ends.
   claim every i, segment in @segments {
     segment.at == if i == 0 { 0 } else { @segments[i - 1].end() }
   }
   claim @size == if @segments.is_empty() { 0 } else { @segments[@segments.size - 1].end() }
+  claim every segment in @segments { segment.end() <= @size }
 
   // No sample of the recording plays twice or out of order, and each insert is at its place.
   claim every j in 0..@segments.size {
@@ -146,6 +157,33 @@ fn Timeline.add(edit self, clip: Clip) {
   }
 
   end = Size.of(@size + clip.span.size()) else fail EditError.too_long
-  @segments.push(Segment { at: @size, clip })
+  segment = Segment { at: @size, clip }
+  if segment.is_recorded() { @recorded.push(segment) }
+  @segments.push(segment)
   @size = end
+}
+
+// Whether the first sample of the recording that's kept, from `mark` on, plays at `position`.
+pub spec fn Timeline.is_next_kept(self, mark: Int, position: Int) -> Bool {
+  any segment in @segments {
+    sample = segment.clip.span.start + (position - segment.at)
+    segment.is_recorded()
+      and segment.at <= position < segment.end()
+      and mark <= sample
+      and every skipped in mark..sample { not plays(@segments, skipped) }
+  }
+}
+
+pub spec fn Timeline.keeps_any_from(self, mark: Int) -> Bool {
+  any segment in @segments { segment.is_recorded() and mark < segment.clip.span.end }
+}
+
+// Returns the position in the episode of the recording's sample `mark`, or if that was cut, of the
+// next one that's kept.
+pub fn Timeline.next_kept(self, mark: Size) -> Size? {
+  claim (result is not none) == @keeps_any_from(mark)
+  claim if result is some(position) { position < @size and @is_next_kept(mark, position) }
+
+  segment = try @recorded.get(@recorded.partition_point(each => each.clip.span.end <= mark))
+  segment.at + max(mark - segment.clip.span.start, 0)
 }
