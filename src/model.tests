@@ -66,3 +66,7 @@ pub fn episode(edits: Job) -> List<Sample> {
 pub fn chapter_position(edits: Job, mark: Int) -> Int? {
   episode(edits).find_where(sample => sample.file == edits.recording.file and sample.index >= mark)
 }
+
+pub fn is_silent(edits: Job, sample: Sample) -> Bool {
+  sample.file == edits.recording.file and is_in(edits.silences, sample.index)
+}

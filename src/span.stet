@@ -48,3 +48,24 @@ pub fn gaps(spans: [Span], size: Size) -> List<Span> {
   if reached < size { found.push(Span { start: reached, end: size }) }
   found
 }
+
+// Returns the samples of `spans` as ascending spans that don't overlap.
+pub fn merged(spans: [Span], size: Size) -> List<Span> {
+  proved require spans.all(span => span.end <= size)
+
+  gaps(gaps(spans, size), size)
+}
+
+pub fn Span.shared_with(self, other: Span) -> Span? {
+  start = max(@start, other.start)
+  end = min(@end, other.end)
+  if start < end { Span { start, end } } else { none }
+}
+
+// Whether the spans make up the first `size` samples, in order, with no gap and no overlap.
+pub spec fn make_up(spans: [Span], size: Int) -> Bool {
+  not spans.is_empty()
+    and spans[0].start == 0
+    and spans[spans.size - 1].end == size
+    and every i in 1..spans.size { spans[i].start == spans[i - 1].end }
+}

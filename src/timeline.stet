@@ -187,3 +187,17 @@ pub fn Timeline.next_kept(self, mark: Size) -> Size? {
   segment = try @recorded.get(@recorded.partition_point(each => each.clip.span.end <= mark))
   segment.at + max(mark - segment.clip.span.start, 0)
 }
+
+// Returns where in the episode the kept parts of a span of the recording play, in order.
+pub fn Timeline.locate(self, wanted: Span) -> List<Span> {
+  var found = List<Span>()
+  for segment in @recorded[
+    @recorded.partition_point(each => each.clip.span.end <= wanted.start)..
+  ] {
+    part = segment.clip.span.shared_with(wanted) else break
+    start = segment.at + (part.start - segment.clip.span.start)
+    found.push(Span { start, end: start + part.size() })
+  }
+
+  found
+}

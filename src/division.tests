@@ -1,0 +1,55 @@
+import ./model { Sketch }
+
+fn seams(size: Length, usual: Length, silences: [(Size, Size)]) -> List<Int> {
+  spans = divide(size, usual, silences.map(((start, end)) => Span { start, end }))
+  spans[1..].map(each => each.start)
+}
+
+test seams {
+  150, 100, []                     => []
+  151, 100, []                     => [100]
+  420, 100, []                     => [100, 200, 300]
+  3, 1, []                         => [1, 2]
+  300, 100, [(80, 90)]             => [85, 185]
+  200, 100, [(80, 90), (104, 108)] => [106]
+  200, 100, [(90, 98), (110, 120)] => [94]
+  200, 100, [(60, 75), (126, 140)] => [100]
+  200, 100, [(0, 85)]              => [80]
+}
+
+test "the silences are found wherever the model plays them" (sketch: Sketch) {
+  edits = sketch.job()
+  silences = silences_in(Timeline.of(edits) catch :nothing_left { return }, edits)
+  for position, sample in model.episode(edits) {
+    expect silences.any(silence => silence.has(position)) == model.is_silent(edits, sample)
+  }
+
+  for i in 1..silences.size { expect silences[i - 1].end <= silences[i].start }
+}
+
+test "a seam is in a silence whenever one is in reach" (sketch: Sketch) {
+  edits = sketch.job()
+  silences = span.merged(edits.silences, edits.recording.samples)
+  for ideal in 4..40 {
+    seam = seam_near(ideal, 4, silences)
+    if edits.silences.any(silence => silence.start <= ideal + 4 and ideal - 4 < silence.end) {
+      expect edits.silences.any(silence => silence.has(seam))
+    } else {
+      expect seam == ideal
+    }
+  }
+}
+
+test "a span is halved at a silence, until it's too short" {
+  whole = Span { start: 100, end: 200 }
+  expect halfway(whole, 99, []) == 150
+  expect halfway(whole, 99, [Span { start: 130, end: 134 }]) == 132
+  expect halfway(whole, 100, []) is none
+  expect halfway(Span { start: 7, end: 9 }, 1, [Span { start: 7, end: 8 }]) == 8
+}
+
+test "the longest episode can be divided" {
+  size = 1 << 56
+  expect seams(size, size, []).is_empty() and seams(size, size / 2, []) == [size / 2]
+  expect halfway(Span { start: size - 4, end: size }, 1, []) == size - 2
+}
