@@ -201,3 +201,65 @@ pub fn Timeline.locate(self, wanted: Span) -> List<Span> {
 
   found
 }
+
+pub spec data Sample { source: Source, index: Int }
+
+pub spec fn Clip.samples(self) -> [Sample] {
+  range_list(@span.start, @span.end).map(index => Sample { source: @source, index })
+}
+
+// What's heard if the clips are played one after another.
+pub spec fn samples_of(clips: [Clip]) -> [Sample] { clips.flat_map(clip => clip.samples()) }
+
+pub spec fn Timeline.samples(self) -> [Sample] {
+  @segments.flat_map(segment => segment.clip.samples())
+}
+
+// Returns the clips that play a span of the episode.
+pub fn Timeline.excerpt(self, wanted: Span) -> List<Clip> {
+  require wanted.end <= @size
+  claim @samples().size == @size and samples_of(result) == @samples()[wanted.start..wanted.end]
+
+  proof segments_play_at_their_positions(self)
+  var clips = List<Clip>(), reached = wanted.start
+  var next = @segments.partition_point(segment => segment.end() <= wanted.start)
+  while reached < wanted.end {
+    invariant wanted.start <= reached <= wanted.end and 0 <= next
+    invariant reached == wanted.end
+      or (next < @segments.size and @segments[next].at <= reached < @segments[next].end())
+    invariant samples_of(clips) == @samples()[wanted.start..reached]
+
+    segment = @segments[next]
+    size = min(segment.end(), wanted.end) - reached
+    start = segment.clip.span.start + (reached - segment.at)
+    clip = Clip { source: segment.clip.source, span: Span { start, end: start + size } }
+    prove clip.samples() == @samples()[reached..reached + size]
+    clips.push(clip)
+    reached += size
+    next += 1
+  }
+
+  clips
+}
+
+proof fn segments_play_at_their_positions(timeline: Timeline) {
+  claim timeline.samples().size == timeline.size
+  claim every segment in timeline.segments {
+    timeline.samples()[segment.at..segment.end()] == segment.clip.samples()
+  }
+
+  prefix_plays_at_its_positions(timeline, timeline.segments.size)
+}
+
+proof fn prefix_plays_at_its_positions(timeline: Timeline, count: Int) {
+  require 0 <= count <= timeline.segments.size
+
+  spec played = timeline.segments[..count].flat_map(segment => segment.clip.samples())
+  claim played.size == if count == 0 { 0 } else { timeline.segments[count - 1].end() }
+  claim every i in 0..count {
+    segment = timeline.segments[i]
+    segment.end() <= played.size and played[segment.at..segment.end()] == segment.clip.samples()
+  }
+
+  if count > 0 { prefix_plays_at_its_positions(timeline, count - 1) }
+}

@@ -1,0 +1,50 @@
+// Gives each span of the episode an overlap with its neighbors, and accounts for trimming it off.
+import ./span { Span }
+import ./timeline { Clip, Sample, Timeline }
+
+// What a helper works on. The clips play all `samples` of it: first `trim_start` samples of
+// overlap, then the span of the episode that's `kept`, and then `trim_end` more samples of overlap.
+pub data Piece { kept: Span, clips: List<Clip>, samples: Size, trim_start: Size, trim_end: Size }
+
+pub spec fn Piece.trimmed(self) -> [Sample] {
+  all = timeline.samples_of(@clips)
+  if @trim_start + @trim_end <= all.size { all[@trim_start..all.size - @trim_end] } else { [] }
+}
+
+pub fn Piece.of(episode: Timeline, kept: Span, overlap: Size) -> Piece {
+  require kept.end <= episode.size
+  claim result.kept == kept and result.samples == timeline.samples_of(result.clips).size
+  claim episode.samples().size == episode.size
+    and result.trimmed() == episode.samples()[kept.start..kept.end]
+
+  // There's a full overlap on each side, unless the episode ends sooner.
+  claim result.trim_start == overlap or result.trim_start == kept.start < overlap
+  claim result.trim_end == overlap or result.trim_end == episode.size - kept.end < overlap
+
+  trim_start = min(overlap, kept.start)
+  trim_end = min(overlap, episode.size - kept.end)
+  whole = Span { start: kept.start - trim_start, end: kept.end + trim_end }
+  Piece { kept, clips: episode.excerpt(whole), samples: whole.size(), trim_start, trim_end }
+}
+
+// Returns the pieces to join, given the spans that were finished.
+pub fn to_join(episode: Timeline, finished: [Span], overlap: Size) -> List<Piece> {
+  proved require span.make_up(finished, episode.size)
+
+  // After the overlaps are trimmed, the pieces play the episode, sample for sample.
+  claim result.flat_map(piece => piece.trimmed()) == episode.samples()
+
+  var pieces = List<Piece>()
+  for i, kept in finished {
+    invariant if i == 0 {
+      pieces.is_empty()
+    } else {
+      finished[i - 1].end <= episode.samples().size == episode.size
+        and pieces.flat_map(piece => piece.trimmed()) == episode.samples()[..finished[i - 1].end]
+    }
+
+    pieces.push(Piece.of(episode, kept, overlap))
+  }
+
+  pieces
+}
