@@ -1,0 +1,74 @@
+import sim
+
+shared port Activity = Counts { begin, end, now, most, begun }
+
+type Counts { running: Int = 0, highest: Int = 0, total: Int = 0 }
+
+fn Counts.begin(edit self) {
+  @running += 1
+  @total += 1
+  @highest = max(@highest, @running)
+}
+
+fn Counts.end(edit self) { @running -= 1 }
+fn Counts.now(self) -> Int { @running }
+fn Counts.most(self) -> Int { @highest }
+fn Counts.begun(self) -> Int { @total }
+
+with Activity = Counts {}
+
+data Broken {}
+
+// Does a sample a second, and gives the span back as its outcome.
+fn work(piece: Span, time_limit: Duration) -> Attempt<Span> {
+  Activity.begin()
+  needed = 1s * piece.size()
+  slept = tasks.sleep(min(needed, time_limit))
+  Activity.end()
+  if slept is not :woke { fail Interrupted {} }
+  if needed <= time_limit { :done(piece) } else { :timed_out }
+}
+
+const three_workers = Policy { workers: 3, shortest: 2, silences: [] }
+
+test "in any order of tasks, each sample is done once, by no more than the workers at a time" {
+  simulate(only: [], () => {
+    policy = Policy { ..three_workers, silences: [Span { start: 8, end: 9 }] }
+    finished = complete(division.divide(85, 20, []), 85, policy, piece => work(piece, 12s))
+    expect finished.map(each => each.span.end) == [8, 20, 30, 40, 50, 60, 72, 78, 85]
+    expect finished.all(each => each.outcome == each.span)
+  })
+
+  expect Activity.most() == 3 and Activity.now() == 0
+}
+
+test "the halves of a single span are worked on at the same time" {
+  expect complete([Span { start: 0, end: 20 }], 20, three_workers, piece => work(piece, 10s)).size
+    == 2
+  expect Activity.most() == 2
+}
+
+test "work that always times out is given up on after a few rounds" {
+  spans = division.divide(6400, 64, [])
+  expect complete(spans, 6400, three_workers, piece => work(piece, 1ms)) fails TooSlow { .. }
+  expect Activity.begun() <= 3 * 8 and Activity.now() == 0
+}
+
+test "a failure is passed on, and stops the other workers" {
+  simulate(only: [], () => {
+    expect complete(division.divide(1000, 100, []), 1000, three_workers, piece => {
+      if piece.start == 200 { fail Broken {} }
+      work(piece, 1h)
+    }) fails Broken {}
+  })
+
+  expect Activity.begun() <= 2 and Activity.now() == 0
+}
+
+test "work that's canceled doesn't count as complete" {
+  spans = division.divide(1000, 100, [])
+  expect tasks.limit_waits(
+    150s,
+    () => complete(spans, 1000, three_workers, piece => work(piece, 1h)),
+  ) fails Interrupted {}
+}
