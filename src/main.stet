@@ -1,16 +1,83 @@
-// mastering JOB
+// mastering JOB --helper PROGRAM
 import cli
 import io
+import json
+import system
+import ./helper
 import ./job
+import ./loudness { Goal, Level }
+import ./mastering { Report, Settings }
+import ./pool
+import ./span { Span }
+import ./timeline
 
-// Checks a job file.
-data Options { job_file: cli.File }
+// Has an edited episode measured and leveled in pieces, and prints how to join them.
+data Options {
+  job_file: cli.File,
+  helper: cli.Setting,        // the program that measures and processes a piece
+  jobs: Jobs = 4,             // how many helpers to run at once
+  timeout: Positive = 10m,    // how long a helper may take before its piece is subdivided
+  piece: Positive = 5m,       // about how much audio to put in a piece
+  shortest: Positive = 5s,    // give up if a piece this short times out
+  overlap: NotNegative = 1s,  // how far a piece reaches into each of its neighbors
+  loudness: Level = -16,      // the loudness to aim for, in LUFS
+  peak_limit: Level = -1,     // the highest peak to allow, in dBFS
+}
 
-Options is cli.Cli { job_file as "JOB" }
+Options is cli.Cli {
+  job_file as "JOB"
+  helper as "--helper PROGRAM"
+  jobs as "-j --jobs"
+  loudness as "--loudness DB"
+  peak_limit as "--peak-limit DB"
+}
+
+type Jobs = Int where 1 <= it <= 1024
+type Positive = Duration where it > 0s, "has to be more than 0s"
+type NotNegative = Duration where it >= 0s, "can't be negative"
+
+fn Options.settings(self) -> Settings {
+  Settings {
+    helper: @helper.setting(),
+    workers: @jobs,
+    time_limit: @timeout,
+    piece: @piece,
+    shortest: @shortest,
+    overlap: @overlap,
+    goal: Goal { loudness: @loudness, peak_limit: @peak_limit },
+  }
+}
+
+// Prints the message on standard error, with any control characters escaped, and returns the code.
+fn complain(exit_code: u8, message: Str) -> u8 {
+  io.report(exit_code, "mastering: {system.unquoted_line(message)}")
+}
+
+fn describe(piece: Span) -> Text { "samples {piece.start} to {piece.end} of the episode" }
+
+fn print(report: Report) {
+  io.write_stdout(json.pretty(json.encode(report)) + "\n")
+  for mark in report.dropped_chapters {
+    Log.line("mastering: nothing is kept from chapter {mark.title} on, so it was dropped")
+  }
+}
+
+fn run(options: Options) -> u8 {
+  source = io.read(options.job_file.path()) catch e { return complain(2, "{e}") }
+  edits = job.parse(source) catch e { return complain(2, "{options.job_file.text()}: {e}") }
+  report = mastering.master(edits, options.settings()) catch failure {
+    return match failure {
+      timeline.EditError(e) => complain(2, "{options.job_file.text()}: {e.message}")
+      helper.Failed(e) => complain(1, "couldn't {e.task.name} {describe(e.span)}: {e.reason}")
+      pool.TooSlow(e) => complain(1, "{describe(e.span)} timed out, and are too few to subdivide")
+      pool.Interrupted(_) => complain(1, "interrupted")
+    }
+  }
+
+  print(report) catch e { return complain(3, "the output was lost: {e}") }
+  0
+}
 
 fn main() -> u8 {
-  options = cli.read<Options>("mastering") catch e { return cli.report(e) }
-  source = io.read(options.job_file.path()) catch e { return io.report(2, "mastering: {e}") }
-  _ = job.parse(source) catch e { return io.report(2, "mastering: {options.job_file}: {e}") }
-  0
+  run(cli.read<Options>("mastering") catch e { return cli.report(e) })
 }
