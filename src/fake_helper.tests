@@ -1,11 +1,26 @@
 // A helper for the simulated machine. The name that it's run by says how it misbehaves.
 import io
 import json { Json }
+import system
 import tasks
+import ./loudness { Decibels }
 import ./model { Sample }
 
 data Clip is Json { file: Text, start: Int, end: Int }
-data Request is Json { clips: List<Clip>, samples: Int, trim_start: Int, trim_end: Int }
+
+data Request is Json {
+  clips: List<Clip>,
+  samples: Int,
+  trim_start: Int,
+  trim_end: Int,
+  gain_db: Decibels? = none,
+  output: Text? = none,
+}
+
+// What it writes in place of audio.
+pub data Written { gain: Decibels, samples: List<Sample> }
+
+pub Written is Json
 
 // This sample peaks at -3 dB, and every other at -10 dB.
 const loudest = Sample { file: "take.wav", index: 37 }
@@ -21,10 +36,24 @@ fn answer(name: Str) -> u8 {
   has_loudest = kept.has(loudest)
   if name == "broken" and has_loudest { return 3 }
 
-  // It does a sample a second.
-  hangs = name == "hanging" and has_loudest
-  if tasks.sleep(if hangs { 1000h } else { 1s * kept.size }) is not :woke { return 1 }
+  output = request.output.map(file => system.any_path(file))
+  if output is some(file) and name != "forgetful" { io.save(file, "unfinished") }
 
-  Console.print(`{"loudness":-20,"peak":` + if has_loudest { "-3}" } else { "-10}" })
+  // It measures a sample a second, and processes one in three.
+  hangs = name == "hanging" and has_loudest
+  time = 1s * kept.size * if output is none { 1 } else { 3 }
+  if tasks.sleep(if hangs { 1000h } else { time }) is not :woke { return 1 }
+
+  (some(file), some(gain)) = (output, request.gain_db) else {
+    Console.print(`{"loudness":-20,"peak":` + if has_loudest { "-3}" } else { "-10}" })
+    return 0
+  }
+
+  written = if name == "short" and has_loudest { samples[1..] } else { samples[..] }
+  if name != "forgetful" {
+    io.save(file, json.encode(Written { gain, samples: written }))
+  }
+
+  Console.print(`{"samples":` + "{written.size}}")
   0
 }

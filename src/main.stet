@@ -1,8 +1,9 @@
-// mastering JOB --helper PROGRAM
+// mastering JOB --helper PROGRAM --out FOLDER
 import cli
 import io
 import json
 import system
+import ./folder { Folder }
 import ./helper
 import ./job
 import ./loudness { Goal, Level }
@@ -15,6 +16,7 @@ import ./timeline
 data Options {
   job_file: cli.File,
   helper: cli.Setting,        // the program that measures and processes a piece
+  out: cli.File,              // where to make a folder for this run's pieces
   jobs: Jobs = 4,             // how many helpers to run at once
   timeout: Positive = 10m,    // how long a helper may take before its piece is subdivided
   piece: Positive = 5m,       // about how much audio to put in a piece
@@ -27,6 +29,7 @@ data Options {
 Options is cli.Cli {
   job_file as "JOB"
   helper as "--helper PROGRAM"
+  out as "-o --out FOLDER"
   jobs as "-j --jobs"
   loudness as "--loudness DB"
   peak_limit as "--peak-limit DB"
@@ -65,11 +68,13 @@ fn print(report: Report) {
 fn run(options: Options) -> u8 {
   source = io.read(options.job_file.path()) catch e { return complain(2, "{e}") }
   edits = job.parse(source) catch e { return complain(2, "{options.job_file.text()}: {e}") }
-  report = mastering.master(edits, options.settings()) catch failure {
+  output = Folder.create_in(options.out.setting()) catch e { return complain(2, "{e}") }
+  report = mastering.master(edits, options.settings(), output) catch failure {
     return match failure {
       timeline.EditError(e) => complain(2, "{options.job_file.text()}: {e.message}")
       helper.Failed(e) => complain(1, "couldn't {e.task.name} {describe(e.span)}: {e.reason}")
       pool.TooSlow(e) => complain(1, "{describe(e.span)} timed out, and are too few to subdivide")
+      io.Error(e) => complain(1, "{e}")
       pool.Interrupted(_) => complain(1, "interrupted")
     }
   }

@@ -1,6 +1,9 @@
 // These tests run the real main on a simulated machine.
-import server/scenarios { CommandResult, run_command, start_command, write_file }
-import ./fake_helper
+import server/scenarios {
+  CommandResult, main_host, read_file, run_command, start_command, write_file,
+}
+import ./fake_helper { Written }
+import ./model { Sample, Sketch }
 
 // The episode has 85 samples: 5 of intro, and then 0 to 10, 20 to 90 of the recording.
 const sample_job = `{"sample_rate":1,"recording":{"file":"take.wav","samples":100},`
@@ -19,11 +22,36 @@ fn with_tool(scene: fn()) {
   )
 }
 
-fn master_with(options: Str) -> CommandResult { run_command("job.json {options}") }
+fn master_with(options: Str) -> CommandResult { run_command("job.json --out out {options}") }
 
 fn report_of(result: CommandResult) -> Report {
   expect result.exit_code == 0
   json.decode<Report>(result.stdout) catch e { panic("the report can't be read: {e}") }
+}
+
+// Joins the pieces as the report says, and checks that each was given the report's gain.
+fn joined(report: Report) -> List<Sample> {
+  var samples = List<Sample>()
+  for piece in report.pieces {
+    written = json.try_decode<Written>(read_file(piece.file) else panic("{piece.file} is missing"))
+      else panic("{piece.file} is unfinished")
+    expect written.gain == report.gain_db and written.samples.size == piece.samples
+    expect piece.at == samples.size
+    samples.extend(written.samples[piece.trim_start..piece.samples - piece.trim_end])
+  }
+
+  expect samples.size == report.samples
+  samples
+}
+
+fn sample_episode() -> List<Sample> {
+  model.samples_of("intro.wav", 0, 5)
+    + model.samples_of("take.wav", 0, 10)
+    + model.samples_of("take.wav", 20, 90)
+}
+
+fn files_in_out() -> List<Text> {
+  main_host().edit_disk(disk => disk.files.keys()).filter(name => name.starts_with("out/"))
 }
 
 fn failure(exit_code: Int, message: Str) -> CommandResult {
@@ -36,9 +64,13 @@ test "a whole run, and all that it prints" with scenarios {
     expect result.exit_code == 0
     expect result.stderr
       == "mastering: nothing is kept from chapter Bloopers on, so it was dropped\n"
-    expect result.stdout.words().list().join("")
+    (run_folder, _) = report_of(result).pieces[0].file.cut_last('/')
+    expect result.stdout.words().list().join("").replace(run_folder, "RUN")
       == `{"sample_rate":1,"samples":85,"loudness":-20.00,"peak":-3.00,"gain_db":2.00,`
-        + `"limited_by_peak":true,"chapters":[{"at":15,"time":"00:00:15.000","title":"News"}],`
+        + `"limited_by_peak":true,"pieces":[`
+        + `{"file":"RUN/0-43.wav","at":0,"samples":44,"trim_start":0,"trim_end":1},`
+        + `{"file":"RUN/43-85.wav","at":43,"samples":43,"trim_start":1,"trim_end":0}`
+        + `],"chapters":[{"at":15,"time":"00:00:15.000","title":"News"}],`
         + `"dropped_chapters":[{"at":95,"title":"Bloopers"}]}`
   })
 }
@@ -50,9 +82,53 @@ test "the options choose the target and the limit" with scenarios {
   })
 }
 
-test "the highest peak is found in a piece that was subdivided" with scenarios {
+test "pieces that time out in either stage are subdivided, and leave no file" with scenarios {
   with_tool(() => {
-    expect report_of(master_with("--helper good --timeout 8s")).gain_db == 2
+    report = report_of(master_with("--helper good --timeout 25s --overlap 4s"))
+    expect report.gain_db == 2 and joined(report) == sample_episode()
+    expect report.pieces.size > 10
+    expect files_in_out().sorted() == report.pieces.map(piece => piece.file).sorted()
+  })
+}
+
+test "the joined pieces are the model's episode" (
+  sketch: Sketch,
+  piece: model.Extent,
+  overlap: model.Place,
+  jobs: model.Extent,
+) with scenarios {
+  edits = sketch.job()
+  expected = model.episode(edits)
+  with_tool(() => {
+    write_file("job.json", json.encode(edits))
+    result = master_with(
+      "--helper good --piece {3 * piece}s --overlap {overlap}s --jobs {jobs} --timeout 20s"
+    )
+    expect result.exit_code == if expected.is_empty() { 2 } else { 0 }
+    if expected.is_empty() { return }
+    report = report_of(result)
+    expect joined(report) == expected
+    expect report.chapters.map(chapter => chapter.at)
+      == edits.chapters.filter_map(mark => model.chapter_position(edits, mark.at)).sorted()
+  })
+}
+
+test "two runs at once in one folder each get their own pieces" with scenarios {
+  with_tool(() => {
+    other = start_command("job.json --out out --helper good --piece 20s --loudness -30")
+    report = report_of(master_with("--helper good --piece 20s"))
+    expect other.wait_for_exit(1h) == 0
+    other_report = report_of(CommandResult { stdout: other.stdout() })
+    expect report.gain_db == 2 and joined(report) == sample_episode()
+    expect other_report.gain_db == -10 and joined(other_report) == sample_episode()
+  })
+}
+
+test "there's no joining list if a piece is short or missing" with scenarios {
+  with_tool(() => {
+    prefix = "couldn't process samples 0 to 85 of the episode: the helper wrote"
+    expect master_with("--helper short") == failure(1, "{prefix} 84 samples, and not 85")
+    expect master_with("--helper forgetful") == failure(1, "{prefix} no file")
   })
 }
 
@@ -69,7 +145,7 @@ test "a helper that fails or always hangs fails the run" with scenarios {
 
 test "a job that's missing or wrong is refused" with scenarios {
   with_tool(() => {
-    expect run_command("x --helper good") == failure(2, `"x": no such file or folder`)
+    expect run_command("x --out out --helper good") == failure(2, `"x": no such file or folder`)
     write_file("job.json", `{"sample_rate":0}`)
     expect master_with("--helper good")
       == failure(2, `job.json: "sample_rate": must be 1 to 4294967295`)

@@ -2,11 +2,13 @@
 import json { Json }
 import ./chapters { Chapter }
 import ./division
+import ./folder { Folder }
 import ./helper { Helper }
 import ./job { Job, Length, Mark, SampleRate }
 import ./loudness { Decibels, Goal, Level, Measured, Measurement }
 import ./pieces { Piece }
-import ./pool { Policy }
+import ./pool { Attempt, Policy }
+import ./schedule { Finished }
 import ./span { Span }
 import ./timeline { Timeline }
 
@@ -20,6 +22,10 @@ pub data Settings {
   goal: Goal,
 }
 
+// One line of the joining list. The file has `samples`, and what's left after both trims plays from
+// the position `at` of the episode.
+pub data Join { file: Text, at: Size, samples: Size, trim_start: Size, trim_end: Size }
+
 // `loudness` and `peak` are as they were measured, before the gain.
 pub data Report {
   sample_rate: SampleRate,
@@ -28,6 +34,7 @@ pub data Report {
   peak: Level?,
   gain_db: Decibels,
   limited_by_peak: Bool,
+  pieces: List<Join>,
   chapters: List<Chapter>,
   dropped_chapters: List<Mark>,
 }
@@ -37,7 +44,15 @@ pub Report is Json { writes_null = true }
 // What measuring and processing have in common.
 data Plan { episode: Timeline, helper: Helper, policy: Policy, overlap: Size }
 
-pub fn master(edits: Job, settings: Settings) -> Report {
+// Leaves the processed pieces in `output`.
+pub fn master(edits: Job, settings: Settings, output: Folder) -> Report {
+  // No piece is processed before all are measured, or with a gain that's too much for any of them.
+  claim before Helper.process(_, _, gain, _) {
+    any Plan.measure_all(_, _) returned measured {
+      loudness.is_safe(gain, levels_of(measured), settings.goal.peak_limit)
+    }
+  }
+
   rate = edits.sample_rate
   episode = Timeline.of(edits)
   plan = Plan {
@@ -53,7 +68,10 @@ pub fn master(edits: Job, settings: Settings) -> Report {
 
   spans = division.divide(episode.size, to_samples(settings.piece, rate), plan.policy.silences)
   measured = plan.measure_all(spans)
-  adjustment = loudness.choose(measured, settings.goal)
+  adjustment = loudness.choose(levels_of(measured), settings.goal)
+
+  // A span that had to be subdivided for measuring would likely time out again, so it stays apart.
+  processed = plan.process_all(measured.map(each => each.span), adjustment.gain, output)
   corrected = chapters.correct(edits.chapters, episode, rate)
   Report {
     sample_rate: rate,
@@ -62,23 +80,54 @@ pub fn master(edits: Job, settings: Settings) -> Report {
     peak: adjustment.overall.peak,
     gain_db: adjustment.gain,
     limited_by_peak: adjustment.is_limited_by_peak,
+    pieces: processed.map(piece => Join {
+      file: output.name_for(piece.kept),
+      at: piece.kept.start,
+      samples: piece.samples,
+      trim_start: piece.trim_start,
+      trim_end: piece.trim_end,
+    }),
     chapters: corrected.chapters,
     dropped_chapters: corrected.dropped,
   }
 }
 
-fn Plan.measure_all(self, spans: [Span]) -> List<Measured> {
+fn Plan.measure_all(self, spans: [Span]) -> List<Finished<Measurement>> {
+  proved require span.make_up(spans, @episode.size)
+  claim if succeeds { span.make_up(result.map(each => each.span), @episode.size) }
+
+  pool.complete(spans, @episode.size, @policy, kept => @helper.measure(@piece(kept)))
+}
+
+fn levels_of(measured: [Finished<Measurement>]) -> List<Measured> {
+  measured.map(each => Measured { samples: each.span.size(), levels: each.outcome })
+}
+
+fn Plan.process_all(self, spans: [Span], gain: Decibels, output: Folder) -> List<Piece> {
   proved require span.make_up(spans, @episode.size)
 
-  pool
-    .complete(
-      spans,
-      @episode.size,
-      @policy,
-      kept => @helper.measure(Piece.of(@episode, kept, @overlap)),
-    )
-    .map(each => Measured { samples: each.span.size(), levels: each.outcome })
+  // Whichever spans time out, the trimmed pieces play the episode, sample for sample.
+  claim if succeeds {
+    result.flat_map(piece => piece.trimmed()) == @episode.samples()
+  }
+
+  finished = pool.complete(spans, @episode.size, @policy, kept => @process(kept, gain, output))
+  pieces.to_join(@episode, finished.map(each => each.span), @overlap)
 }
+
+fn Plan.process(self, kept: Span, gain: Decibels, output: Folder) -> Attempt<Size> {
+  attempt = @helper.process(@piece(kept), gain, output.name_for(kept))
+  match attempt {
+    :done(_) => if not output.has(kept) {
+      fail helper.Failed { task: :process, span: kept, reason: "the helper wrote no file" }
+    }
+    :timed_out => output.discard(kept)
+  }
+
+  attempt
+}
+
+fn Plan.piece(self, kept: Span) -> Piece { Piece.of(@episode, kept, @overlap) }
 
 // Rounds up, so that only no time at all is no samples. No episode is longer than the largest Size,
 // so that stands for any longer time.

@@ -30,10 +30,11 @@ pub fn complete<T: Copy + Owned, E>(
   proved require span.make_up(spans, size)
   claim if succeeds { span.make_up(result.map(each => each.span), size) }
 
+  plan = Schedule<T>.new(spans, size)
   Queue<Span>.new(policy.workers).with_handle(orders => {
     Queue<(Span, Attempt<T>)>.new(policy.workers).with_handle(reports => {
       (finished, _) = tasks.all(
-        () => coordinate(Schedule<T>.new(spans, size), policy, orders, reports),
+        () => coordinate(plan, policy, orders, reports),
         () => tasks.each_index(policy.workers, _ => {
           while queue.pop(orders) is :ok(next) {
             if not queue.put(reports, (next, attempt(next))) { break }

@@ -1,0 +1,30 @@
+// The folder for one run's pieces. Each run makes a new one, so it can't overwrite the pieces that
+// an earlier joining list names, or take another run's file for its own helper's.
+import io
+import system
+import uuid
+import ./span { Span }
+
+pub type Folder { path: Path, name: Text }
+
+pub fn Folder.create_in(parent: Setting) -> Folder {
+  run = "run-{uuid.v4(Random.bytes(16))}"
+  path: Path = "{parent}/{run}"
+  name = "{parent.trim_suffix("/")}/{run}"
+
+  // The name is sent as JSON, which can't hold bytes that aren't UTF-8.
+  if system.raw_name_bytes(name) != name.bytes { fail io.error("{parent}", :not_utf8) }
+  io.make_folders(path)
+  Folder { path, name }
+}
+
+// Returns the name by which the helper and the joining list know a piece's file.
+pub fn Folder.name_for(self, kept: Span) -> Text { "{@name}/{file_name(kept)}" }
+
+pub fn Folder.has(self, kept: Span) -> Bool {
+  io.stat("{@path}/{file_name(kept)}") is some(found) and found.kind is :file
+}
+
+pub fn Folder.discard(self, kept: Span) { io.remove("{@path}/{file_name(kept)}", durable: false) }
+
+fn file_name(kept: Span) -> Text { "{kept.start}-{kept.end}.wav" }
