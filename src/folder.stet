@@ -27,4 +27,6 @@ pub fn Folder.has(self, kept: Span) -> Bool {
 
 pub fn Folder.discard(self, kept: Span) { io.remove("{@path}/{file_name(kept)}", durable: false) }
 
+pub fn Folder.remove(self) { io.remove_tree(@path, durable: false) }
+
 fn file_name(kept: Span) -> Text { "{kept.start}-{kept.end}.wav" }

@@ -2,15 +2,20 @@
 import cli
 import io
 import json
+import sockets
 import system
+import tasks
 import ./folder { Folder }
 import ./helper
-import ./job
+import ./job { Job }
 import ./loudness { Goal, Level }
 import ./mastering { Report, Settings }
 import ./pool
 import ./span { Span }
 import ./timeline
+
+// How long it may take to stop the helpers and remove their pieces.
+const time_to_stop = 30s
 
 // Has an edited episode measured and leveled in pieces, and prints how to join them.
 data Options {
@@ -65,11 +70,10 @@ fn print(report: Report) {
   }
 }
 
-fn run(options: Options) -> u8 {
-  source = io.read(options.job_file.path()) catch e { return complain(2, "{e}") }
-  edits = job.parse(source) catch e { return complain(2, "{options.job_file.text()}: {e}") }
-  output = Folder.create_in(options.out.setting()) catch e { return complain(2, "{e}") }
+fn master_and_print(edits: Job, options: Options, output: Folder) -> u8 {
   report = mastering.master(edits, options.settings(), output) catch failure {
+    // After a signal, whatever was under way fails, and isn't to blame.
+    if tasks.is_canceled() { return complain(1, "interrupted") }
     return match failure {
       timeline.EditError(e) => complain(2, "{options.job_file.text()}: {e.message}")
       helper.Failed(e) => complain(1, "couldn't {e.task.name} {describe(e.span)}: {e.reason}")
@@ -83,6 +87,26 @@ fn run(options: Options) -> u8 {
   0
 }
 
+fn run(options: Options) -> u8 {
+  source = io.read(options.job_file.path()) catch e { return complain(2, "{e}") }
+  edits = job.parse(source) catch e { return complain(2, "{options.job_file.text()}: {e}") }
+  output = Folder.create_in(options.out.setting()) catch e { return complain(2, "{e}") }
+  exit_code = master_and_print(edits, options, output)
+
+  // Pieces are of no use without their joining list.
+  if exit_code != 0 {
+    tasks.uncanceled(time_to_stop, () => output.remove()) catch e {
+      Log.line("mastering: couldn't remove the unfinished pieces: {e}")
+    }
+  }
+
+  exit_code
+}
+
 fn main() -> u8 {
-  run(cli.read<Options>("mastering") catch e { return cli.report(e) })
+  options = cli.read<Options>("mastering") catch e { return cli.report(e) }
+  (exit_code, received) =
+    sockets.until_signal([:int, :term, :hup], time_to_stop, () => run(options))
+  if received is some(signal) { Signals.exit_with_signal(signal) }
+  exit_code
 }

@@ -1,6 +1,6 @@
 // These tests run the real main on a simulated machine.
 import server/scenarios {
-  CommandResult, main_host, read_file, run_command, start_command, write_file,
+  CommandResult, main_host, read_file, run_command, start_command, wait, write_file,
 }
 import ./fake_helper { Written }
 import ./model { Sample, Sketch }
@@ -129,6 +129,7 @@ test "there's no joining list if a piece is short or missing" with scenarios {
     prefix = "couldn't process samples 0 to 85 of the episode: the helper wrote"
     expect master_with("--helper short") == failure(1, "{prefix} 84 samples, and not 85")
     expect master_with("--helper forgetful") == failure(1, "{prefix} no file")
+    expect files_in_out().is_empty()
   })
 }
 
@@ -141,6 +142,43 @@ test "a helper that fails or always hangs fails the run" with scenarios {
     expect master_with("--helper hanging --piece 40s")
       == failure(1, "samples 32 to 37 of the episode timed out, and are too few to subdivide")
   })
+}
+
+test "a signal stops the run, and removes its pieces but not an earlier run's" with scenarios {
+  // Measuring takes about 20 s, and processing 60 s more.
+  (delay, has_files) = each((10s, false), (50s, true))
+  with_tool(() => {
+    earlier = report_of(master_with("--helper good"))
+    process = start_command("job.json --out out --helper good --piece 10s")
+    wait(delay)
+    expect (files_in_out().size > 1) == has_files
+    process.signal(:term)
+    expect process.wait_for_exit(5s) == 143
+    expect process.stdout() == "" and process.stderr() == "mastering: interrupted\n"
+
+    // A helper that was left running would write its piece in this time.
+    wait(5m)
+    expect files_in_out() == [earlier.pieces[0].file] and joined(earlier) == sample_episode()
+  })
+}
+
+test "if the joining list can't be printed, the run fails and removes its pieces" with scenarios {
+  with_tool(() => {
+    process = start_command("job.json --out out --helper good")
+    process.close_output()
+    expect process.wait_for_exit(1h) == 3
+    expect files_in_out().is_empty()
+  })
+}
+
+test "whatever fails, a joining list that's printed is right" with scenarios {
+  with_tool(() => simulate(() => {
+    result = master_with("--helper good --piece 30s --timeout 70s")
+    if result.exit_code == 0 {
+      report = report_of(result)
+      expect report.gain_db == 2 and joined(report) == sample_episode()
+    }
+  }))
 }
 
 test "a job that's missing or wrong is refused" with scenarios {
