@@ -87,7 +87,13 @@ fn Helper.ask(self, task: Task, kept: Span, request: Request) -> List<u8>? {
   input = json.encode(request) + "\n"
   ran = exec.run(command, options, @time_limit, max_answer_bytes, input.bytes) catch e {
     if e.reason is :timed_out { return none }
-    fail Failed { task, span: kept, reason: "{e}" }
+    reason = if e.result.status is :too_large {
+      "the helper printed more than 1 MiB"
+    } else {
+      "{e}"
+    }
+
+    fail Failed { task, span: kept, reason }
   }
 
   copy ran.output_if_ok() else fail Failed { task, span: kept, reason: describe_end(ran.status) }

@@ -23,3 +23,39 @@ expect_text err 'no such file or folder'
 
 expect_exit 0 "$PROGRAM" --help
 expect_text out usage
+
+echo '{"sample_rate":1,"recording":{"file":"take.wav","samples":1200}}' > job.json
+
+expect_exit 1 "$PROGRAM" job.json --helper ./absent --out pieces
+expect_text err "couldn't measure"
+
+expect_exit 2 "$PROGRAM" job.json --helper true --out job.json
+expect_exit 2 "$PROGRAM" job.json --helper true --out "$(printf 'bad\377')"
+expect_text err UTF-8
+
+# A helper that prints without end is stopped.
+expect_exit 1 "$PROGRAM" job.json --helper yes --out pieces
+expect_text err 'the helper printed more than 1 MiB'
+
+# Four helpers run at once, and SIGTERM ends them along with what they started.
+printf '#!/bin/sh\nsleep 60 &\necho $! >> sleepers\nwait\n' > stuck
+chmod +x stuck
+: > sleepers
+"$PROGRAM" job.json --helper ./stuck --out pieces > out 2> err &
+mastering=$!
+for _ in $(seq 300); do
+  [ "$(wc -l < sleepers)" -lt 4 ] || break
+  sleep 0.1
+done
+
+kill -TERM $mastering
+code=0
+wait $mastering || code=$?
+test "$code" = 143
+test "$(wc -l < sleepers)" = 4
+for sleeper in $(cat sleepers); do
+  if kill -0 "$sleeper" 2> /dev/null; then echo "process $sleeper was left running"; exit 1; fi
+done
+
+test ! -s out
+test -z "$(ls pieces)"

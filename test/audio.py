@@ -1,0 +1,70 @@
+#!/usr/bin/env python3
+"""Masters real WAV files with the example helper, and compares the joined audio with the edit."""
+import array
+import json
+import os
+import random
+import subprocess
+import wave
+
+RATE = 1000
+HELPER = os.path.join(os.path.dirname(os.path.abspath(__file__)), "..", "example", "helper.py")
+
+
+def write_wav(name, samples):
+    with wave.open(name, "wb") as file:
+        file.setparams((1, 2, RATE, 0, "NONE", ""))
+        file.writeframes(array.array("h", samples).tobytes())
+
+
+def read_wav(name):
+    with wave.open(name) as file:
+        return list(array.array("h", file.readframes(file.getnframes())))
+
+
+random.seed(1)
+take = [random.randint(-2000, 2000) for _ in range(30_000)]
+take[6000] = 32767  # This is cut, so it mustn't hold the gain back.
+take[20_000] = -16384  # This is 6.02 dB below full scale.
+ad = [random.randint(-3000, 3000) for _ in range(2500)]
+write_wav("take.wav", take)
+write_wav("ad.wav", ad)
+with open("job.json", "w") as file:
+    json.dump(
+        {
+            "sample_rate": RATE,
+            "recording": {"file": "take.wav", "samples": len(take)},
+            "cuts": [{"start": 5000, "end": 9000}],
+            "inserts": [{"at": 15_000, "file": "ad.wav", "samples": len(ad)}],
+            "chapters": [{"at": 7000, "title": "News"}, {"at": 20_000, "title": "Bang"}],
+            "silences": [{"start": 13_000, "end": 13_200}],
+        },
+        file,
+    )
+
+# It hangs the first time that it's asked to process a piece.
+with open("hangs-once", "w") as file:
+    file.write(f"""#!/bin/sh
+if [ "$1" = process ] && mkdir hung 2> /dev/null; then sleep 60; fi
+exec "{HELPER}" "$1"
+""")
+os.chmod("hangs-once", 0o755)
+
+options = "job.json --helper ./hangs-once --out pieces --piece 10s --timeout 8s"
+printed = subprocess.run(
+    [os.environ["PROGRAM"], *options.split()], check=True, stdout=subprocess.PIPE
+).stdout
+report = json.loads(printed)
+assert report["gain_db"] == 5.02 and report["limited_by_peak"], report
+assert len(report["pieces"]) == 4 and 9100 in [piece["at"] for piece in report["pieces"]], report
+
+joined = []
+for piece in report["pieces"]:
+    samples = read_wav(piece["file"])
+    assert len(samples) == piece["samples"] and len(joined) == piece["at"], piece
+    joined += samples[piece["trim_start"] : len(samples) - piece["trim_end"]]
+
+edited = take[:5000] + take[9000:15_000] + ad + take[15_000:]
+assert joined == [int(sample * 10 ** (5.02 / 20)) for sample in edited]
+assert max(map(abs, joined)) <= 32768 * 10 ** (-1 / 20)
+assert [chapter["time"] for chapter in report["chapters"]] == ["00:00:05.000", "00:00:18.500"]

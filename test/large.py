@@ -1,0 +1,53 @@
+#!/usr/bin/env python3
+"""Runs a 100-hour recording with 100,000 entries in each list through the built program."""
+import json
+import os
+import random
+import subprocess
+
+RATE, COUNT, STEP = 48_000, 100_000, 172_800
+
+starts = list(range(0, COUNT * STEP, STEP))
+random.seed(1)
+random.shuffle(starts)
+with open("job.json", "w") as file:
+    json.dump(
+        {
+            "sample_rate": RATE,
+            "recording": {"file": "take.wav", "samples": COUNT * STEP},
+            "cuts": [{"start": at, "end": at + 1000} for at in starts],
+            "inserts": [{"at": at + 5000, "file": "beep.wav", "samples": 300} for at in starts],
+            "chapters": [{"at": at + 10, "title": f"Chapter {at}"} for at in starts],
+            "silences": [{"start": at + 4000, "end": at + 9000} for at in starts],
+        },
+        file,
+    )
+
+# It touches no audio, and finds what it needs at the end of the request.
+with open("helper", "w") as file:
+    file.write(r"""#!/bin/sh
+request=$(tail -c 300)
+if [ "$1" = measure ]; then echo '{"loudness":-20,"peak":-9}'; exit; fi
+output=${request##*'"output":"'}
+samples=${request##*'"samples":'}
+: > "${output%%\"*}"
+echo "{\"samples\":${samples%%,*}}"
+""")
+os.chmod("helper", 0o755)
+
+# The second length makes a single piece, whose request is far more than a pipe holds.
+for length, pieces in [("5m", range(1150, 1250)), ("1000h", [1])]:
+    options = f"job.json --helper ./helper --out pieces --piece {length}"
+    printed = subprocess.run(
+        [os.environ["PROGRAM"], *options.split()], check=True, stdout=subprocess.PIPE
+    ).stdout
+    report = json.loads(printed)
+    assert len(report["pieces"]) in pieces and report["gain_db"] == 4
+
+    position = 0
+    for piece in report["pieces"]:
+        assert piece["at"] == position, piece
+        position += piece["samples"] - piece["trim_start"] - piece["trim_end"]
+
+    assert position == report["samples"] == COUNT * (STEP - 700)
+    assert [chapter["at"] for chapter in report["chapters"]] == list(range(0, position, STEP - 700))
