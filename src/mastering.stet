@@ -53,6 +53,10 @@ pub fn master(edits: Job, settings: Settings, output: Folder) -> Report {
     }
   }
 
+  // Every piece gets the same gain, which `process_all` is given once.
+  claim never uses Helper.process except [Plan.process_all]
+  claim Plan.process_all.calls.size <= 1
+
   rate = edits.sample_rate
   episode = Timeline.of(edits)
   plan = Plan {
@@ -100,11 +104,16 @@ fn Plan.measure_all(self, spans: [Span]) -> List<Finished<Measurement>> {
 }
 
 fn levels_of(measured: [Finished<Measurement>]) -> List<Measured> {
+  // No piece's peak is overlooked.
+  claim result.size == measured.size
+    and every i, each in measured { result[i].levels == each.outcome }
+
   measured.map(each => Measured { samples: each.span.size(), levels: each.outcome })
 }
 
 fn Plan.process_all(self, spans: [Span], gain: Decibels, output: Folder) -> List<Piece> {
   proved require span.make_up(spans, @episode.size)
+  claim before Helper.process(_, _, ordered, _) { ordered == gain }
 
   // Whichever spans time out, the trimmed pieces play the episode, sample for sample.
   claim if succeeds {
