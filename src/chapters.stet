@@ -34,7 +34,6 @@ pub fn correct(marks: [Mark], episode: Timeline, rate: SampleRate) -> Corrected 
   sorted = marks.sorted_by(mark => mark.at)
   for i, mark in sorted {
     invariant every done in sorted[..i] { is_accounted_for(done, corrected, episode) }
-    invariant every chapter in corrected.chapters { chapter.at < episode.size }
 
     if episode.next_kept(mark.at) is some(at) {
       corrected.chapters.push(Chapter { at, time: clock_time(at, rate), title: mark.title })

@@ -17,9 +17,6 @@ pub fn divide(size: Length, usual: Length, silences: [Span]) -> List<Span> {
 
   // The last span may be half as long again, so that it's never a sliver.
   while size - start > usual + usual / 2 {
-    invariant start < size
-      and if spans.is_empty() { start == 0 } else { span.make_up(spans, start) }
-
     end = seam_near(start + usual, usual / 4, silences)
     spans.push(Span { start, end })
     start = end

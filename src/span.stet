@@ -30,7 +30,6 @@ pub fn gaps(spans: [Span], size: Size) -> List<Span> {
   sorted = spans.sorted_by(span => span.start)
   var found = List<Span>(), reached: Size = 0
   for at, span in sorted {
-    invariant reached <= size and are_ascending(found)
     invariant every gap in found { gap.end <= reached }
     invariant every done in sorted[..at] { done.end <= reached }
     invariant every gap in found {

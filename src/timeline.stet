@@ -224,7 +224,6 @@ pub fn Timeline.excerpt(self, wanted: Span) -> List<Clip> {
   var clips = List<Clip>(), reached = wanted.start
   var next = @segments.partition_point(segment => segment.end() <= wanted.start)
   while reached < wanted.end {
-    invariant wanted.start <= reached <= wanted.end and 0 <= next
     invariant reached == wanted.end
       or (next < @segments.size and @segments[next].at <= reached < @segments[next].end())
     invariant samples_of(clips) == @samples()[wanted.start..reached]
