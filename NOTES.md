@@ -5,6 +5,11 @@
   left out of the chapters, and reported.
 - **Does a chapter begin before or after an insert at the same place?** After it. A mark stays with
   its sample of the recording, so a chapter at 0 begins after an intro that's inserted at 0.
+- **Is the overall loudness close enough?** It's the pieces' power, averaged by length, without
+  those that have no loudness. A meter that gates out pauses may read the joined episode a little
+  differently. An exact figure would need helpers to report every block.
+- **Should a helper that fails be tried again?** The spec only speaks of timeouts, so any other
+  failure ends the run.
 
 ## Rules that must always hold
 1. After the overlaps are trimmed, every sample that I kept is in my episode exactly once and in
@@ -15,3 +20,21 @@
    adjustment.
 5. I only get a joining list if every piece in it was finished, at the length that was ordered.
 6. A run that fails or is stopped leaves no helper running, and no run harms another's pieces.
+
+## Other rules
+- Cuts may overlap, and so may silences. One that's empty, or anything that's past the end of the
+  recording, is refused. So is an unknown name in the job, and an edit that leaves nothing at all.
+- An insert inside a cut plays where the cut was. Inserts at one place play in the job's order.
+- Chapters are listed in the recording's order. Two marks that land on one sample are both kept.
+- A chapter's time is rounded down to a millisecond, and an option's time up to a sample.
+- A seam moves up to a quarter of `--piece` to reach a silence, and goes in the middle of the part
+  that's in reach. With no silence there, it stays where it was. The last piece may be half as long
+  again as `--piece`.
+- A piece that times out is divided near its middle in the same way, whether it was being measured
+  or processed. Its halves go first, and halves from measuring stay apart for processing.
+- The run fails if a piece that's no longer than `--shortest` times out. That leaves out its overlap.
+- Levels have two decimal places, from -1000 to 1000 dB, and a measured peak is rounded up.
+- An episode that has no loudness isn't turned up, but is turned down if a peak is past the limit.
+- A helper that's stopped gets SIGTERM, and SIGKILL a second later, with all that it started. One
+  that leaves a process running, or prints more than 1 MiB, has failed. Its errors are passed on.
+- A run that's killed outright leaves its folder behind. No later run reads or removes it.

@@ -2,3 +2,83 @@
 
 Splits a podcast edit into overlapping pieces for parallel measuring and leveling, then accounts for
 every sample when putting them back together.
+
+It maps out the edited timeline, divides it near the silences that you supply, and has a helper
+program measure the pieces, several at a time. Then it chooses one gain, has the pieces processed,
+and prints a joining list and the corrected chapter times. A piece that times out is subdivided.
+Only the helper touches audio.
+
+## Running it
+Build it with `stet build`, which writes tmp/main. Describe the edit in job.json:
+
+```json
+{
+  "sample_rate": 8000,
+  "recording": {"file": "take.wav", "samples": 480000},
+  "cuts": [{"start": 80000, "end": 120000}],
+  "inserts": [{"at": 0, "file": "intro.wav", "samples": 16000}],
+  "chapters": [{"at": 100000, "title": "News"}],
+  "silences": [{"start": 270000, "end": 274000}]
+}
+```
+
+Positions count samples of the unedited recording, from 0, and an `end` isn't included. The four
+lists are optional and may be in any order. An insert plays just before the sample `at`.
+
+    tmp/main job.json --helper example/helper.py --out pieces --piece 30s > episode.json
+
+`--help` lists the other options, such as `--jobs`, `--timeout`, `--overlap`, `--loudness` and
+`--peak-limit`. Each run writes its pieces in a new folder inside `--out`. The output is like this:
+
+```json
+{
+  "sample_rate": 8000, "samples": 456000,
+  "loudness": -23.32, "peak": -20.30, "gain_db": 7.32, "limited_by_peak": false,
+  "pieces": [
+    {"file": "pieces/run-…/0-248000.wav", "at": 0, "samples": 256000, "trim_start": 0, "trim_end": 8000},
+    {"file": "pieces/run-…/248000-456000.wav", "at": 248000, "samples": 216000, "trim_start": 8000, "trim_end": 0}
+  ],
+  "chapters": [{"at": 96000, "time": "00:00:12.000", "title": "News"}],
+  "dropped_chapters": []
+}
+```
+
+To join the episode, take the pieces in order, and drop `trim_start` samples from the start of each
+and `trim_end` from its end. Here `at` counts samples of the episode, and `loudness` and `peak` are
+from before the gain.
+
+It exits with 1 if the work failed, 2 for a wrong job or option, and 3 if the output was lost. A run
+that fails or is interrupted removes its pieces.
+
+## Writing a helper
+A helper is run as `HELPER measure` or `HELPER process`. It reads one JSON request from standard
+input, prints one JSON answer and exits with 0. example/helper.py is one for 16-bit mono WAV files.
+
+A request has `sample_rate`, `clips`, `samples`, `trim_start` and `trim_end`. The piece is its clips
+played in order, each with a `file`, a `start` and an `end`. File names are just as the job has them.
+
+| Task | What to do | Answer |
+|-|-|-|
+| `measure` | Measure what's between the trims. The overlap can warm up a filter. | `{"loudness": -19.2, "peak": -3.1}`, in LUFS and dBFS. Either is null if it's silent, but a loudness needs a peak. |
+| `process` | Apply the request's `gain_db` to the whole piece, overlap included, and write it to the file `output`. | `{"samples": 256000}`, the number written |
+
+## What's proved
+- The timeline plays each sample that isn't cut exactly once and in order, and none that is. Each
+  insert plays once, whole and at its place.
+- Whichever pieces time out, and in whatever order they finish, the pieces of a run that succeeds
+  play that timeline sample for sample once their overlaps are trimmed.
+- No piece is processed until every sample is in a measured piece. They're all ordered with one
+  gain, which puts no measured peak past the limit.
+- The gain brings the overall loudness to the target, unless that would put a peak past the limit,
+  and then it puts that peak at the limit. Averaging the pieces' loudness is only tested.
+- A chapter mark lands on the first kept sample at or after it, or is reported as dropped if
+  there's none. Writing that position as a time is only tested.
+
+## What's only tested or checked
+Reading the job and the helper's answers, matching each answer to its piece, and turning the pieces
+into requests and into the printed list are tested. So are the choice of silences, the limit on
+helpers, timeouts, signals and cleaning up. The tests compare whole runs with a model that works a
+sample at a time, inject faults, and join real WAV files.
+
+Every run checks that the helper reported the ordered length for each piece, and left a file. What's
+in that file, and the measurements, are taken on trust.
