@@ -25,6 +25,18 @@ pub Written is Json
 // This sample peaks at -3 dB, and every other at -10 dB.
 const loudest = Sample { file: "take.wav", index: 37 }
 
+// To the helper "meter", the recording is at -30 LUFS and an insert is at -10. The others read -20
+// everywhere.
+pub fn loudness_of(samples: [Sample]) -> F64 {
+  inserted = F64(samples.count(sample => sample.file != "take.wav"))
+  total = F64(samples.size)
+  10.0 * ((0.1 * inserted + 0.001 * (total - inserted)) / total).log10()
+}
+
+pub fn peak_of(samples: [Sample]) -> Decibels {
+  if samples.has(loudest) { -3 } else { -10 }
+}
+
 pub fn run(name: Str) -> u8 {
   answer(name) catch e { io.report(70, "{e}") }
 }
@@ -45,7 +57,8 @@ fn answer(name: Str) -> u8 {
   if tasks.sleep(if hangs { 1000h } else { time }) is not :woke { return 1 }
 
   (some(file), some(gain)) = (output, request.gain_db) else {
-    Console.print(`{"loudness":-20,"peak":` + if has_loudest { "-3}" } else { "-10}" })
+    loudness = if name == "meter" { loudness_of(kept) } else { -20.0 }
+    Console.print(`{"loudness":` + "{loudness}" + `,"peak":` + "{peak_of(kept)}}")
     return 0
   }
 

@@ -82,6 +82,16 @@ test "the options choose the target and the limit" with scenarios {
   })
 }
 
+test "the overall loudness doesn't depend on how the episode is divided" with scenarios {
+  division = each("--piece 1h", "--piece 40s", "--piece 7s", "--timeout 25s")
+  with_tool(() => {
+    // 10 log10((5 * 0.1 + 80 * 0.001) / 85)
+    report = report_of(master_with("--helper meter --loudness -20 {division}"))
+    expect report.loudness == -21.66 and report.peak == -3
+    expect report.gain_db == 1.66 and not report.limited_by_peak
+  })
+}
+
 test "pieces that time out in either stage are subdivided, and leave no file" with scenarios {
   with_tool(() => {
     report = report_of(master_with("--helper good --timeout 25s --overlap 4s"))
@@ -91,7 +101,7 @@ test "pieces that time out in either stage are subdivided, and leave no file" wi
   })
 }
 
-test "the joined pieces are the model's episode" (
+test "the joined pieces, the chapters and the levels are the model's" (
   sketch: Sketch,
   piece: model.Extent,
   overlap: model.Place,
@@ -102,7 +112,7 @@ test "the joined pieces are the model's episode" (
   with_tool(() => {
     write_file("job.json", json.encode(edits))
     result = master_with(
-      "--helper good --piece {3 * piece}s --overlap {overlap}s --jobs {jobs} --timeout 20s"
+      "--helper meter --piece {3 * piece}s --overlap {overlap}s --jobs {jobs} --timeout 20s"
     )
     expect result.exit_code == if expected.is_empty() { 2 } else { 0 }
     if expected.is_empty() { return }
@@ -110,6 +120,12 @@ test "the joined pieces are the model's episode" (
     expect joined(report) == expected
     expect report.chapters.map(chapter => chapter.at)
       == edits.chapters.filter_map(mark => model.chapter_position(edits, mark.at)).sorted()
+
+    // Each piece's loudness is rounded by up to 0.005 dB, and so is their average.
+    overall = report.loudness else panic("every sample has a loudness")
+    expect (F64(overall) - fake_helper.loudness_of(expected)).abs() <= 0.01
+    peak = fake_helper.peak_of(expected)
+    expect report.peak == peak and report.gain_db == min(-16 - overall, -1 - peak)
   })
 }
 
