@@ -2,6 +2,7 @@
 import server/scenarios {
   CommandResult, main_host, read_file, run_command, start_command, wait, write_file,
 }
+import ./activity { Activity, Counts }
 import ./fake_helper { Written }
 import ./model { Sample, Sketch }
 
@@ -12,12 +13,22 @@ const sample_job = `{"sample_rate":1,"recording":{"file":"take.wav","samples":10
   + `"chapters":[{"at":15,"title":"News"},{"at":95,"title":"Bloopers"}],`
   + `"silences":[{"start":47,"end":50}]}`
 
+with Activity = Counts {}
+
+// A helper that's killed is never counted as ended.
+fn run_helper(name: Str) -> u8 {
+  Activity.begin()
+  exit_code = fake_helper.run(name)
+  Activity.end()
+  exit_code
+}
+
 fn with_tool(scene: fn()) {
   scenarios.run(
     main,
     autostart: false,
     files: [("job.json", sample_job)],
-    other_programs: name => fake_helper.run(name),
+    other_programs: name => run_helper(name),
     scene,
   )
 }
@@ -126,6 +137,27 @@ test "the joined pieces, the chapters and the levels are the model's" (
     expect (F64(overall) - fake_helper.loudness_of(expected)).abs() <= 0.01
     peak = fake_helper.peak_of(expected)
     expect report.peak == peak and report.gain_db == min(-16 - overall, -1 - peak)
+  })
+}
+
+test "as many helpers run at once as --jobs says, and no more" with scenarios {
+  (option, jobs) = each(("--jobs 1", 1), ("--jobs 2", 2), ("", 4), ("--jobs 6", 6))
+  with_tool(() => {
+    report = report_of(master_with("--helper good --piece 10s {option}"))
+    expect joined(report) == sample_episode()
+    expect Activity.most() == jobs and Activity.now() == 0
+  })
+}
+
+test "the options' times are counted in the job's samples" with scenarios {
+  with_tool(() => {
+    write_file("job.json", sample_job.replace(`"sample_rate":1`, `"sample_rate":10`))
+    report = report_of(master_with("--helper good --piece 4s --overlap 250ms"))
+    expect report.pieces.map(piece => (piece.at, piece.trim_start, piece.trim_end))
+      == [(0, 0, 3), (43, 3, 0)]
+    expect report.sample_rate == 10 and report.chapters[0].time == "00:00:01.500"
+    expect master_with("--helper hanging --piece 4s --shortest 2.2s")
+      == failure(1, "samples 21 to 43 of the episode timed out, and are too few to subdivide")
   })
 }
 
