@@ -1,4 +1,5 @@
 // A helper for the simulated machine. The name that it's run by says how it misbehaves.
+import file_details
 import io
 import json { Json }
 import system
@@ -49,7 +50,8 @@ fn answer(name: Str) -> u8 {
   if name == "broken" and has_loudest { return 3 }
 
   output = request.output.map(file => system.any_path(file))
-  if output is some(file) and name != "forgetful" { io.save(file, "unfinished") }
+  writes_file = name is not "forgetful" | "makes-folder" | "makes-link"
+  if output is some(file) and writes_file { io.save(file, "unfinished") }
 
   // It measures a sample a second, and processes one in three.
   hangs = name == "hanging" and has_loudest
@@ -63,9 +65,12 @@ fn answer(name: Str) -> u8 {
   }
 
   written = if name == "short" and has_loudest { samples[1..] } else { samples[..] }
-  if name != "forgetful" {
+  if writes_file {
     io.save(file, json.encode(Written { gain, samples: written }))
   }
+
+  if name == "makes-folder" { io.make_folders(file) }
+  if name == "makes-link" { file_details.make_symlink("nothing.wav", file) }
 
   Console.print(`{"samples":` + "{written.size}}")
   0

@@ -2,6 +2,7 @@
 import server/scenarios {
   CommandResult, main_host, read_file, run_command, start_command, wait, write_file,
 }
+import unix { SignalKind }
 import ./activity { Activity, Counts }
 import ./fake_helper { Written }
 import ./model { Sample, Sketch }
@@ -63,6 +64,11 @@ fn sample_episode() -> List<Sample> {
 
 fn files_in_out() -> List<Text> {
   main_host().edit_disk(disk => disk.files.keys()).filter(name => name.starts_with("out/"))
+}
+
+// Unlike `files_in_out`, this sees a folder that's empty.
+fn names_in_out() -> List<Text> {
+  main_host().run_function(() => io.list_names("out") catch e { panic("can't list out: {e}") })
 }
 
 fn failure(exit_code: Int, message: Str) -> CommandResult {
@@ -177,7 +183,16 @@ test "there's no joining list if a piece is short or missing" with scenarios {
     prefix = "couldn't process samples 0 to 85 of the episode: the helper wrote"
     expect master_with("--helper short") == failure(1, "{prefix} 84 samples, and not 85")
     expect master_with("--helper forgetful") == failure(1, "{prefix} no file")
-    expect files_in_out().is_empty()
+    expect names_in_out().is_empty()
+  })
+}
+
+test "a folder, or a link to nothing, doesn't pass for a finished piece" with scenarios {
+  name = each("makes-folder", "makes-link")
+  with_tool(() => {
+    expect master_with("--helper {name}")
+      == failure(1, "couldn't process samples 0 to 85 of the episode: the helper wrote no file")
+    expect names_in_out().is_empty()
   })
 }
 
@@ -189,24 +204,27 @@ test "a helper that fails or always hangs fails the run" with scenarios {
     )
     expect master_with("--helper hanging --piece 40s")
       == failure(1, "samples 32 to 37 of the episode timed out, and are too few to subdivide")
+    expect names_in_out().is_empty()
   })
 }
 
 test "a signal stops the run, and removes its pieces but not an earlier run's" with scenarios {
   // Measuring takes about 20 s, and processing 60 s more.
   (delay, has_files) = each((10s, false), (50s, true))
+  (signal, exit_code) = each((SignalKind.int, 130), (SignalKind.term, 143), (SignalKind.hup, 129))
   with_tool(() => {
     earlier = report_of(master_with("--helper good"))
     process = start_command("job.json --out out --helper good --piece 10s")
     wait(delay)
     expect (files_in_out().size > 1) == has_files
-    process.signal(:term)
-    expect process.wait_for_exit(5s) == 143
+    process.signal(signal)
+    expect process.wait_for_exit(5s) == exit_code
     expect process.stdout() == "" and process.stderr() == "mastering: interrupted\n"
 
     // A helper that was left running would write its piece in this time.
     wait(5m)
     expect files_in_out() == [earlier.pieces[0].file] and joined(earlier) == sample_episode()
+    expect names_in_out().size == 1
   })
 }
 
@@ -215,7 +233,7 @@ test "if the joining list can't be printed, the run fails and removes its pieces
     process = start_command("job.json --out out --helper good")
     process.close_output()
     expect process.wait_for_exit(1h) == 3
-    expect files_in_out().is_empty()
+    expect names_in_out().is_empty()
   })
 }
 
