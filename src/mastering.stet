@@ -7,8 +7,7 @@ import ./helper { Helper }
 import ./job { Job, Length, Mark, SampleRate }
 import ./loudness { Decibels, Goal, Level, Measured, Measurement }
 import ./pieces { Piece }
-import ./pool { Attempt, Policy }
-import ./schedule { Finished }
+import ./pool { Attempt, Finished, Policy }
 import ./span { Span }
 import ./timeline { Timeline }
 

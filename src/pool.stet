@@ -3,7 +3,7 @@ import queue { Queue }
 import tasks
 import ./division
 import ./job { Length }
-import ./schedule { Finished, Schedule }
+import ./schedule { Schedule }
 import ./span { Span }
 
 pub data Policy {
@@ -15,10 +15,35 @@ pub data Policy {
 
 pub type Attempt<T> = done(T) | timed_out
 
+pub data Finished<T> { span: Span, outcome: T }
+
+// What a worker tells the coordinator. A proof can't follow a value through a queue, so the outcome
+// itself stays with the worker, which returns it at the end.
+data Ended { span: Span, timed_out: Bool }
+
 // A span timed out that was too short to subdivide.
 pub data TooSlow { span: Span }
 
 pub data Interrupted {}
+
+// Whether `finished` has the span and outcome of every attempt that was done, and nothing else.
+pub spec fn are_the_outcomes<T: Copy + Owned>(finished: [Finished<T>]) -> Bool {
+  were_all_done = every each in finished {
+    any try_span<T>(tried, _) returned :done(outcome) { each.is_of(tried, outcome) }
+  }
+
+  none_is_missing = every try_span<T>(tried, _) returned got {
+    if got is :done(outcome) {
+      any each in finished { each.is_of(tried, outcome) }
+    }
+  }
+
+  were_all_done and none_is_missing
+}
+
+spec fn Finished.is_of<T: Copy + Owned>(self, tried: Span, outcome: T) -> Bool {
+  @span == tried and identical(@outcome, outcome)
+}
 
 // Calls `attempt` until all `size` samples are done. Its first failure cancels the other calls.
 pub fn complete<T: Copy + Owned, E>(
@@ -30,31 +55,61 @@ pub fn complete<T: Copy + Owned, E>(
   proved require span.make_up(spans, size)
   claim if succeeds { span.make_up(result.map(each => each.span), size) }
 
-  plan = Schedule<T>.new(spans, size)
-  Queue<Span>.new(policy.workers).with_handle(orders => {
-    Queue<(Span, Attempt<T>)>.new(policy.workers).with_handle(reports => {
-      (finished, _) = tasks.all(
+  // Each outcome is the one that its span got, and none is left out.
+  claim if succeeds { are_the_outcomes<T>(result) }
+
+  plan = Schedule.new(spans, size)
+  (scheduled, by_worker) = Queue<Span>.new(policy.workers).with_handle(orders => {
+    Queue<Ended>.new(policy.workers).with_handle(
+      reports => tasks.all(
         () => coordinate(plan, policy, orders, reports),
-        () => tasks.each_index(policy.workers, _ => {
-          while queue.pop(orders) is :ok(next) {
-            if not queue.put(reports, (next, attempt(next))) { break }
-          }
-        }),
+        () => tasks.map_index(policy.workers, _ => take_orders(orders, reports, attempt)),
       )
-      finished
-    })
+    )
   })
+
+  all = by_worker.flat_map(own => own)
+  prove are_the_outcomes<T>(all)
+  finished = all.sorted_by(each => each.span.start)
+  if finished.map(each => each.span) != scheduled { panic("each span was done exactly once") }
+  finished
+}
+
+// A claim can't name the calls of a parameter, so it names this function's.
+fn try_span<T: Copy + Owned, E>(next: Span, attempt: fn(Span) -> Attempt<T> fails E) -> Attempt<T> {
+  attempt(next)
+}
+
+// Runs one worker until there are no more orders, and returns what it finished.
+fn take_orders<T: Copy + Owned, E>(
+  orders: fn(take queue.Request<Span>) -> queue.Response<Span>,
+  reports: fn(take queue.Request<Ended>) -> queue.Response<Ended>,
+  attempt: fn(Span) -> Attempt<T> fails E,
+) -> List<Finished<T>> {
+  claim if succeeds { are_the_outcomes<T>(result) }
+
+  var finished = List<Finished<T>>()
+  while queue.pop(orders) is :ok(next) {
+    invariant are_the_outcomes<T>(finished)
+
+    got = try_span(next, attempt)
+    ended = Ended { span: next, timed_out: got is :timed_out }
+    if got is :done(outcome) { finished.push(Finished<T> { span: next, outcome }) }
+    if not queue.put(reports, ended) { break }
+  }
+
+  finished
 }
 
 // Only this task touches the schedule. It orders a span only when a worker is free, so that the
 // schedule can still put new halves first.
-fn coordinate<T: Copy + Owned>(
-  take plan: Schedule<T>,
+fn coordinate(
+  take plan: Schedule,
   policy: Policy,
   orders: fn(take queue.Request<Span>) -> queue.Response<Span>,
-  reports: fn(take queue.Request<(Span, Attempt<T>)>) -> queue.Response<(Span, Attempt<T>)>,
-) -> List<Finished<T>> {
-  claim if succeeds { span.make_up(result.map(each => each.span), old plan.size) }
+  reports: fn(take queue.Request<Ended>) -> queue.Response<Ended>,
+) -> List<Span> {
+  claim if succeeds { span.make_up(result, old plan.size) }
 
   loop {
     while plan.running < policy.workers and plan.start_next() is some(next) {
@@ -62,17 +117,16 @@ fn coordinate<T: Copy + Owned>(
     }
 
     if plan.running == 0 { break }
-    :ok((ended, attempt)) = queue.pop(reports) else fail Interrupted {}
-    match attempt {
-      :done(outcome) => plan.finish(ended, outcome)
-      :timed_out => {
-        seam = division.halfway(ended, policy.shortest, policy.silences)
-          else fail TooSlow { span: ended }
-        plan.subdivide(ended, seam)
-      }
+    :ok(ended) = queue.pop(reports) else fail Interrupted {}
+    if ended.timed_out {
+      seam = division.halfway(ended.span, policy.shortest, policy.silences)
+        else fail TooSlow { span: ended.span }
+      plan.subdivide(ended.span, seam)
+    } else {
+      plan.finish(ended.span)
     }
   }
 
   queue.close(orders)
-  plan.outcomes() else panic("no span is waiting or running")
+  plan.finished_spans() else panic("no span is waiting or running")
 }

@@ -58,3 +58,19 @@ test "work that's canceled doesn't count as complete" {
     () => complete(spans, 1000, three_workers, piece => work(piece, 1h)),
   ) fails Interrupted {}
 }
+
+test "whenever it's canceled, it fails or has every span's own outcome" {
+  limit = 1s * each(0..32)
+  simulate(only: [], () => {
+    finished = tasks.limit_waits(
+      limit,
+      () => complete(division.divide(40, 10, []), 40, three_workers, piece => work(piece, 6s)),
+    ) catch Interrupted {} {
+      expect limit < 30s
+      return
+    }
+
+    expect finished.map(each => each.span.end) == [5, 10, 15, 20, 25, 30, 35, 40]
+    expect finished.all(each => each.outcome == each.span)
+  })
+}

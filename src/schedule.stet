@@ -2,13 +2,11 @@
 import ./job { Length }
 import ./span { Span }
 
-pub data Finished<T> { span: Span, outcome: T }
+type Stage = waiting | running | finished
+data Entry { span: Span, stage: Stage }
 
-type Stage<T> = waiting | running | finished(T)
-data Entry<T> { span: Span, stage: Stage<T> }
-
-pub type Schedule<T> {
-  entries: List<Entry<T>>,
+pub type Schedule {
+  entries: List<Entry>,
   pub readonly size: Size,
   pub readonly running: Size = 0,
   // No entry before this one is waiting.
@@ -19,20 +17,26 @@ pub type Schedule<T> {
   claim @running == @entries.count(entry => entry.stage is :running)
   claim @cursor <= @entries.size and every i in 0..@cursor { @entries[i].stage is not :waiting }
 
-pub fn Schedule.new<T>(spans: [Span], size: Length) -> Schedule<T> {
+pub spec fn Schedule.has_finished(self, wanted: Span) -> Bool {
+  any entry in @entries { entry.span == wanted and entry.stage is :finished }
+}
+
+pub fn Schedule.new(spans: [Span], size: Length) -> Schedule {
   proved require span.make_up(spans, size)
   claim result.size == size
+  claim every each: Span { not result.has_finished(each) }
 
-  Schedule<T> { entries: spans.map(each => Entry<T> { span: each, stage: :waiting }), size }
+  Schedule { entries: spans.map(each => Entry { span: each, stage: :waiting }), size }
 }
 
 // Starts the earliest span that's waiting. That puts the halves of one that timed out first, so a
 // helper that always hangs is given up on after a few rounds, and not after every span has had
 // them.
-pub fn Schedule.start_next<T>(edit self) -> Span? {
+pub fn Schedule.start_next(edit self) -> Span? {
   claim @size == old @size
   claim @running == old @running + if result is none { 0 } else { 1 }
   claim if result is none { @entries.all(entry => entry.stage is not :waiting) }
+  claim every each: Span { @has_finished(each) == (old self).has_finished(each) }
 
   next = @cursor + try @entries[@cursor..].find_where(entry => entry.stage is :waiting)
   @entries[next].stage = :running
@@ -41,30 +45,31 @@ pub fn Schedule.start_next<T>(edit self) -> Span? {
   @entries[next].span
 }
 
-pub fn Schedule.finish<T>(edit self, started: Span, take outcome: T) {
+pub fn Schedule.finish(edit self, started: Span) {
   claim @size == old @size and @running == old @running - 1
+  claim every each: Span {
+    @has_finished(each) == (each == started or (old self).has_finished(each))
+  }
 
-  @entries[@find_running(started)].stage = :finished(outcome)
+  @entries[@find_running(started)].stage = :finished
   @running -= 1
 }
 
 // Replaces a running span with two that are waiting.
-pub fn Schedule.subdivide<T>(edit self, started: Span, seam: Size) {
+pub fn Schedule.subdivide(edit self, started: Span, seam: Size) {
   require started.start < seam < started.end
   claim @size == old @size and @running == old @running - 1
+  claim every each: Span { @has_finished(each) == (old self).has_finished(each) }
 
   at = @find_running(started)
-  @entries[at] = Entry<T> { span: Span { start: started.start, end: seam }, stage: :waiting }
-  @entries.insert(at + 1, Entry<T> {
-    span: Span { start: seam, end: started.end },
-    stage: :waiting,
-  })
+  @entries[at] = Entry { span: Span { start: started.start, end: seam }, stage: :waiting }
+  @entries.insert(at + 1, Entry { span: Span { start: seam, end: started.end }, stage: :waiting })
 
   @running -= 1
   @cursor = min(@cursor, at)
 }
 
-fn Schedule.find_running<T>(self, started: Span) -> Size {
+fn Schedule.find_running(self, started: Span) -> Size {
   claim result < @entries.size
     and @entries[result].span == started
     and @entries[result].stage is :running
@@ -77,20 +82,13 @@ fn Schedule.find_running<T>(self, started: Span) -> Size {
   panic("only a running span can end")
 }
 
-// Returns every span with its outcome, in order, or none if any is still unfinished.
-pub fn Schedule.outcomes<T: Copy>(self) -> List<Finished<T>>? {
-  claim (result is not none) == @entries.all(entry => entry.stage is :finished(_))
-  claim if result is some(all) { span.make_up(all.map(each => each.span), @size) }
-
-  var all = List<Finished<T>>()
-  for i, entry in @entries {
-    invariant all.size == i and every j in 0..i {
-      all[j].span == @entries[j].span and @entries[j].stage is :finished(_)
-    }
-
-    :finished(outcome) = entry.stage else return none
-    all.push(Finished<T> { span: entry.span, outcome })
+// Returns the spans in order, or none if any is still unfinished.
+pub fn Schedule.finished_spans(self) -> List<Span>? {
+  claim (result is not none) == @entries.all(entry => entry.stage is :finished)
+  claim if result is some(all) {
+    span.make_up(all, @size) and every each in all { @has_finished(each) }
   }
 
-  all
+  if @entries.any(entry => entry.stage is not :finished) { return none }
+  @entries.map(entry => entry.span)
 }
