@@ -119,20 +119,53 @@ fn Plan.process_all(self, spans: [Span], gain: Decibels, output: Folder) -> List
     result.flat_map(piece => piece.trimmed()) == @episode.samples()
   }
 
-  finished = pool.complete(spans, @episode.size, @policy, kept => @process(kept, gain, output))
-  pieces.to_join(@episode, finished.map(each => each.span), @overlap)
-}
-
-fn Plan.process(self, kept: Span, gain: Decibels, output: Folder) -> Attempt<Size> {
-  attempt = @helper.process(@piece(kept), gain, output.name_for(kept))
-  match attempt {
-    :done(_) => if not output.has(kept) {
-      fail helper.Failed { task: :process, span: kept, reason: "the helper wrote no file" }
-    }
-    :timed_out => output.discard(kept)
+  // They're the very pieces that the helper finished.
+  claim if succeeds {
+    every piece in result { was_finished(piece, gain, output) }
   }
 
-  attempt
+  finished = pool.complete(spans, @episode.size, @policy, kept => @process(kept, gain, output))
+  prove every pool.try_span<Piece>(kept, _) returned got {
+    if got is :done(piece) { piece.plays(@episode, kept) }
+  }
+
+  prove every pool.try_span<Piece>(_, _) returned got {
+    if got is :done(piece) { was_finished(piece, gain, output) }
+  }
+
+  prove every each in finished { was_finished(each.outcome, gain, output) }
+  prove every each in finished { each.outcome.plays(@episode, each.span) }
+  pieces.to_join(@episode, finished)
+}
+
+// Whether the helper said that it wrote all of this piece with this gain, and its file was found.
+spec fn was_finished(piece: Piece, gain: Decibels, output: Folder) -> Bool {
+  was_written = any Helper.process(_, ordered, ordered_gain, file) returned :done(samples) {
+    ordered == piece
+      and ordered_gain == gain
+      and file == output.name_for(piece.kept)
+      and samples == piece.samples
+  }
+
+  was_written and Folder.has(output, piece.kept) returned true
+}
+
+fn Plan.process(self, kept: Span, gain: Decibels, output: Folder) -> Attempt<Piece> {
+  claim if succeeds and result is :done(piece) {
+    piece.plays(@episode, kept) and was_finished(piece, gain, output)
+  }
+
+  piece = @piece(kept)
+  if @helper.process(piece, gain, output.name_for(kept)) is :timed_out {
+    output.discard(kept)
+    return :timed_out
+  }
+
+  if not output.has(kept) {
+    fail helper.Failed { task: :process, span: kept, reason: "the helper wrote no file" }
+  }
+
+  :done(piece)
 }
 
 fn Plan.piece(self, kept: Span) -> Piece { Piece.of(@episode, kept, @overlap) }

@@ -1,4 +1,5 @@
 // Gives each span of the episode an overlap with its neighbors, and accounts for trimming it off.
+import ./pool { Finished }
 import ./span { Span }
 import ./timeline { Clip, Sample, Timeline }
 
@@ -11,11 +12,18 @@ pub spec fn Piece.trimmed(self) -> [Sample] {
   if @trim_start + @trim_end <= all.size { all[@trim_start..all.size - @trim_end] } else { [] }
 }
 
+// Whether it's as long as it says, and has just that part of the episode between its trims.
+pub spec fn Piece.plays(self, episode: Timeline, part: Span) -> Bool {
+  opaque
+  @kept == part
+    and @samples == timeline.samples_of(@clips).size
+    and part.end <= episode.samples().size == episode.size
+    and @trimmed() == episode.samples()[part.start..part.end]
+}
+
 pub fn Piece.of(episode: Timeline, kept: Span, overlap: Size) -> Piece {
   require kept.end <= episode.size
-  claim result.kept == kept and result.samples == timeline.samples_of(result.clips).size
-  claim episode.samples().size == episode.size
-    and result.trimmed() == episode.samples()[kept.start..kept.end]
+  claim result.kept == kept and result.plays(episode, kept)
 
   // There's a full overlap on each side, unless the episode ends sooner.
   claim result.trim_start == overlap or result.trim_start == kept.start < overlap
@@ -27,23 +35,27 @@ pub fn Piece.of(episode: Timeline, kept: Span, overlap: Size) -> Piece {
   Piece { kept, clips: episode.excerpt(whole), samples: whole.size(), trim_start, trim_end }
 }
 
-// Returns the pieces to join, given the spans that were finished.
-pub fn to_join(episode: Timeline, finished: [Span], overlap: Size) -> List<Piece> {
-  proved require span.make_up(finished, episode.size)
+// Returns the pieces to join, which are the ones that were finished.
+pub fn to_join(episode: Timeline, finished: [Finished<Piece>]) -> List<Piece> {
+  proved require span.make_up(finished.map(each => each.span), episode.size)
+  claim identical(result, finished.map(each => each.outcome))
 
   // After the overlaps are trimmed, the pieces play the episode, sample for sample.
-  claim result.flat_map(piece => piece.trimmed()) == episode.samples()
+  spec each_plays_its_span = every each in finished { each.outcome.plays(episode, each.span) }
+  claim if each_plays_its_span {
+    result.flat_map(piece => piece.trimmed()) == episode.samples()
+  }
 
   var pieces = List<Piece>()
-  for i, kept in finished {
-    invariant if i == 0 {
-      pieces.is_empty()
-    } else {
-      finished[i - 1].end <= episode.samples().size == episode.size
-        and pieces.flat_map(piece => piece.trimmed()) == episode.samples()[..finished[i - 1].end]
+  for i, each in finished {
+    invariant identical(pieces, finished[..i].map(done => done.outcome))
+    invariant if each_plays_its_span and i > 0 {
+      finished[i - 1].span.end <= episode.samples().size == episode.size
+        and pieces.flat_map(piece => piece.trimmed())
+          == episode.samples()[..finished[i - 1].span.end]
     }
 
-    pieces.push(Piece.of(episode, kept, overlap))
+    pieces.push(each.outcome)
   }
 
   pieces

@@ -6,8 +6,10 @@ test "the trimmed pieces play what the model does" (sketch: Sketch, usual: Exten
   edits = sketch.job()
   episode = Timeline.of(edits) catch :nothing_left { return }
   spans = division.divide(episode.size, usual, division.silences_in(episode, edits))
+  finished =
+    spans.map(kept => Finished<Piece> { span: kept, outcome: Piece.of(episode, kept, overlap) })
   var joined = List<model.Sample>()
-  for piece in to_join(episode, spans, overlap) {
+  for piece in to_join(episode, finished) {
     samples = piece.clips.flat_map(
       clip => model.samples_of(clip.source.file(), clip.span.start, clip.span.end)
     )
