@@ -52,6 +52,15 @@ pub fn master(edits: Job, settings: Settings, output: Folder) -> Report {
     }
   }
 
+  // The gain puts no peak that any helper reported past the limit.
+  claim if succeeds {
+    every Helper.measure(_, _) returned answer {
+      if answer is :done(levels) and levels.peak is some(peak) {
+        peak + result.gain_db <= settings.goal.peak_limit
+      }
+    }
+  }
+
   // Every piece gets the same gain, which `process_all` is given once.
   claim never uses Helper.process except [Plan.process_all]
   claim Plan.process_all.calls.size <= 1
@@ -99,13 +108,48 @@ fn Plan.measure_all(self, spans: [Span]) -> List<Finished<Measurement>> {
   proved require span.make_up(spans, @episode.size)
   claim if succeeds { span.make_up(result.map(each => each.span), @episode.size) }
 
-  pool.complete(spans, @episode.size, @policy, kept => @helper.measure(@piece(kept)))
+  // Each span has the levels that the helper gave for its audio, and no answer is left out.
+  claim if succeeds {
+    every each in result { was_measured(each, @episode) }
+  }
+
+  claim if succeeds { has_every_answer(result) }
+
+  measured = pool.complete(spans, @episode.size, @policy, kept => @helper.measure(@piece(kept)))
+  prove every pool.try_span<Measurement>(kept, _) returned got {
+    if got is :done(levels) {
+      was_measured(Finished<Measurement> { span: kept, outcome: levels }, @episode)
+    }
+  }
+
+  prove every Helper.measure(_, _) returned answer {
+    if answer is :done(levels) {
+      any pool.try_span<Measurement>(_, _) returned :done(got) { got == levels }
+    }
+  }
+
+  measured
+}
+
+spec fn was_measured(measured: Finished<Measurement>, episode: Timeline) -> Bool {
+  any Helper.measure(_, piece) returned :done(levels) {
+    piece.plays(episode, measured.span) and levels == measured.outcome
+  }
+}
+
+spec fn has_every_answer(measured: [Finished<Measurement>]) -> Bool {
+  every Helper.measure(_, _) returned answer {
+    if answer is :done(levels) {
+      any each in measured { each.outcome == levels }
+    }
+  }
 }
 
 fn levels_of(measured: [Finished<Measurement>]) -> List<Measured> {
-  // No piece's peak is overlooked.
-  claim result.size == measured.size
-    and every i, each in measured { result[i].levels == each.outcome }
+  // No piece's peak is overlooked, and each piece's loudness counts for its own length.
+  claim result.size == measured.size and every i, each in measured {
+    result[i].levels == each.outcome and result[i].samples == each.span.end - each.span.start
+  }
 
   measured.map(each => Measured { samples: each.span.size(), levels: each.outcome })
 }
