@@ -5,6 +5,7 @@ import ./division
 import ./folder { Folder }
 import ./helper { Helper }
 import ./job { Job, Length, Mark, SampleRate }
+import ./joining { Join }
 import ./loudness { Decibels, Goal, Level, Measured, Measurement }
 import ./pieces { Piece }
 import ./pool { Attempt, Finished, Policy }
@@ -20,10 +21,6 @@ pub data Settings {
   overlap: Duration,
   goal: Goal,
 }
-
-// One line of the joining list. The file has `samples`, and what's left after both trims plays from
-// the position `at` of the episode.
-pub data Join { file: Text, at: Size, samples: Size, trim_start: Size, trim_end: Size }
 
 // `loudness` and `peak` are as they were measured, before the gain.
 pub data Report {
@@ -61,6 +58,42 @@ pub fn master(edits: Job, settings: Settings, output: Folder) -> Report {
     }
   }
 
+  spec edited = Timeline.of(edits)
+
+  // The joining list describes pieces that the helper finished with the report's gain. Once they're
+  // trimmed, they play the edit sample for sample, each from the position that's listed.
+  claim if succeeds {
+    any Plan.process_all(_, _, _, _) returned processed {
+      pieces.join_up(processed, edited)
+        and joining.describes(result.pieces, processed, output)
+        and joining.is_seamless(result.pieces, edited.size)
+        and every piece in processed { was_finished(piece, result.gain_db, output) }
+    }
+  }
+
+  claim if succeeds {
+    result.samples == edited.size and result.sample_rate == edits.sample_rate
+  }
+
+  // The levels and the gain are those chosen from the helpers' measurements of the whole edit.
+  claim if succeeds {
+    any Plan.measure_all(_, _) returned measured {
+      chosen = loudness.choose(levels_of(measured), settings.goal)
+      span.make_up(measured.map(each => each.span), edited.size)
+        and (every each in measured { was_measured(each, edited) })
+        and result.gain_db == chosen.gain
+        and result.limited_by_peak == chosen.is_limited_by_peak
+        and result.loudness == chosen.overall.loudness
+        and result.peak == chosen.overall.peak
+    }
+  }
+
+  // The chapters are the job's marks, moved for the edit.
+  claim if succeeds {
+    moved = chapters.correct(edits.chapters, edited, edits.sample_rate)
+    result.chapters == moved.chapters and result.dropped_chapters == moved.dropped
+  }
+
   // Every piece gets the same gain, which `process_all` is given once.
   claim never uses Helper.process except [Plan.process_all]
   claim Plan.process_all.calls.size <= 1
@@ -92,13 +125,7 @@ pub fn master(edits: Job, settings: Settings, output: Folder) -> Report {
     peak: adjustment.overall.peak,
     gain_db: adjustment.gain,
     limited_by_peak: adjustment.is_limited_by_peak,
-    pieces: processed.map(piece => Join {
-      file: output.name_for(piece.kept),
-      at: piece.kept.start,
-      samples: piece.samples,
-      trim_start: piece.trim_start,
-      trim_end: piece.trim_end,
-    }),
+    pieces: joining.list(processed, output),
     chapters: corrected.chapters,
     dropped_chapters: corrected.dropped,
   }
@@ -158,27 +185,25 @@ fn Plan.process_all(self, spans: [Span], gain: Decibels, output: Folder) -> List
   proved require span.make_up(spans, @episode.size)
   claim before Helper.process(_, _, ordered, _) { ordered == gain }
 
-  // Whichever spans time out, the trimmed pieces play the episode, sample for sample.
+  // Whichever spans time out, the very pieces that the helper finished play the episode, sample for
+  // sample. Keep this one claim: a claim that names no calls can't be proved from the pool's, which
+  // do.
   claim if succeeds {
-    result.flat_map(piece => piece.trimmed()) == @episode.samples()
-  }
-
-  // They're the very pieces that the helper finished.
-  claim if succeeds {
-    every piece in result { was_finished(piece, gain, output) }
+    pieces.join_up(result, @episode) and every piece in result { was_finished(piece, gain, output) }
   }
 
   finished = pool.complete(spans, @episode.size, @policy, kept => @process(kept, gain, output))
   prove every pool.try_span<Piece>(kept, _) returned got {
-    if got is :done(piece) { piece.plays(@episode, kept) }
+    if got is :done(piece) {
+      piece.plays(@episode, kept) and was_finished(piece, gain, output)
+    }
   }
 
-  prove every pool.try_span<Piece>(_, _) returned got {
-    if got is :done(piece) { was_finished(piece, gain, output) }
+  prove every each in finished {
+    each.outcome.plays(@episode, each.span) and was_finished(each.outcome, gain, output)
   }
 
-  prove every each in finished { was_finished(each.outcome, gain, output) }
-  prove every each in finished { each.outcome.plays(@episode, each.span) }
+  prove pieces.play_their_spans(finished, @episode)
   pieces.to_join(@episode, finished)
 }
 

@@ -17,6 +17,7 @@ pub spec fn Piece.plays(self, episode: Timeline, part: Span) -> Bool {
   opaque
   @kept == part
     and @samples == timeline.samples_of(@clips).size
+    and @samples == @trim_start + (part.end - part.start) + @trim_end
     and part.end <= episode.samples().size == episode.size
     and @trimmed() == episode.samples()[part.start..part.end]
 }
@@ -35,21 +36,29 @@ pub fn Piece.of(episode: Timeline, kept: Span, overlap: Size) -> Piece {
   Piece { kept, clips: episode.excerpt(whole), samples: whole.size(), trim_start, trim_end }
 }
 
+pub spec fn play_their_spans(finished: [Finished<Piece>], episode: Timeline) -> Bool {
+  opaque
+  every each in finished { each.outcome.plays(episode, each.span) }
+}
+
+// Whether the pieces play the episode, sample for sample, once their overlaps are trimmed.
+pub spec fn join_up(pieces: [Piece], episode: Timeline) -> Bool {
+  opaque
+  pieces.flat_map(piece => piece.trimmed()) == episode.samples()
+    and span.make_up(pieces.map(piece => piece.kept), episode.size)
+    and every piece in pieces { piece.plays(episode, piece.kept) }
+}
+
 // Returns the pieces to join, which are the ones that were finished.
 pub fn to_join(episode: Timeline, finished: [Finished<Piece>]) -> List<Piece> {
   proved require span.make_up(finished.map(each => each.span), episode.size)
   claim identical(result, finished.map(each => each.outcome))
-
-  // After the overlaps are trimmed, the pieces play the episode, sample for sample.
-  spec each_plays_its_span = every each in finished { each.outcome.plays(episode, each.span) }
-  claim if each_plays_its_span {
-    result.flat_map(piece => piece.trimmed()) == episode.samples()
-  }
+  claim if play_their_spans(finished, episode) { join_up(result, episode) }
 
   var pieces = List<Piece>()
   for i, each in finished {
     invariant identical(pieces, finished[..i].map(done => done.outcome))
-    invariant if each_plays_its_span and i > 0 {
+    invariant if play_their_spans(finished, episode) and i > 0 {
       finished[i - 1].span.end <= episode.samples().size == episode.size
         and pieces.flat_map(piece => piece.trimmed())
           == episode.samples()[..finished[i - 1].span.end]

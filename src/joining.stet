@@ -1,0 +1,43 @@
+// The joining list, which tells the user how to put the pieces back together.
+import ./folder { Folder }
+import ./pieces { Piece }
+import ./timeline { Timeline }
+
+// One line of the joining list. The file has `samples`, and what's left after both trims plays from
+// the position `at` of the episode.
+pub data Join { file: Text, at: Size, samples: Size, trim_start: Size, trim_end: Size }
+
+spec fn Join.end(self) -> Int { @at + @samples - @trim_start - @trim_end }
+
+pub spec fn describes(joins: [Join], processed: [Piece], output: Folder) -> Bool {
+  joins.size == processed.size and every i, piece in processed {
+    joins[i].file == output.name_for(piece.kept)
+      and joins[i].samples == piece.samples
+      and joins[i].trim_start == piece.trim_start
+      and joins[i].trim_end == piece.trim_end
+  }
+}
+
+// Whether each line starts just where the one before it ends, and together they have `size`
+// samples.
+pub spec fn is_seamless(joins: [Join], size: Int) -> Bool {
+  not joins.is_empty()
+    and joins[0].at == 0
+    and joins[joins.size - 1].end() == size
+    and every i in 1..joins.size { joins[i].at == joins[i - 1].end() }
+}
+
+pub fn list(processed: [Piece], output: Folder) -> List<Join> {
+  claim describes(result, processed, output)
+  claim every episode: Timeline {
+    if pieces.join_up(processed, episode) { is_seamless(result, episode.size) }
+  }
+
+  processed.map(piece => Join {
+    file: output.name_for(piece.kept),
+    at: piece.kept.start,
+    samples: piece.samples,
+    trim_start: piece.trim_start,
+    trim_end: piece.trim_end,
+  })
+}
