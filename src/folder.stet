@@ -22,6 +22,10 @@ pub fn Folder.create_in(parent: Setting) -> Folder {
 pub fn Folder.name_for(self, kept: Span) -> Text { "{@name}/{file_name(kept)}" }
 
 pub fn Folder.has(self, kept: Span) -> Bool {
+  claim if succeeds and result {
+    any io.stat(_) returned some(found) { found.kind is :file }
+  }
+
   io.stat("{@path}/{file_name(kept)}") is some(found) and found.kind is :file
 }
 

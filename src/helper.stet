@@ -39,6 +39,14 @@ data ProcessAnswer is Json { samples: Int }
 data BadAnswer { reason: Text }
 
 pub fn Helper.measure(self, piece: Piece) -> Attempt<Measurement> {
+  claim before Helper.ask(_, task, _, request) {
+    task is :measure and request.is_for(piece, @sample_rate)
+  }
+
+  claim if succeeds and result is :done(levels) {
+    any Helper.ask(_, _, _, _) returned some(answer) { levels == read_measurement(answer) }
+  }
+
   answer = @ask(:measure, piece.kept, @request_for(piece)) else return :timed_out
   :done(read_measurement(answer) catch BadAnswer { reason } {
     fail Failed { task: :measure, span: piece.kept, reason }
@@ -47,13 +55,39 @@ pub fn Helper.measure(self, piece: Piece) -> Attempt<Measurement> {
 
 // Has the piece written to the file `output`, and returns the number of samples in it.
 pub fn Helper.process(self, piece: Piece, gain: Decibels, output: Str) -> Attempt<Size> {
-  claim if succeeds and result is :done(samples) { samples == piece.samples }
+  claim before Helper.ask(_, task, _, request) {
+    task is :process
+      and request.is_for(piece, @sample_rate)
+      and request.gain_db == gain
+      and request.output == output
+  }
+
+  // It's only done if the helper answered with the length that was ordered.
+  claim if succeeds and result is :done(samples) {
+    samples == piece.samples
+      and any Helper.ask(_, _, _, _) returned some(answer) {
+        decode<ProcessAnswer>(answer).samples == samples
+      }
+  }
 
   request = Request { ..@request_for(piece), gain_db: gain, output }
   answer = @ask(:process, piece.kept, request) else return :timed_out
   :done(read_length(answer, piece.samples) catch BadAnswer { reason } {
     fail Failed { task: :process, span: piece.kept, reason }
   })
+}
+
+spec fn Request.is_for(self, piece: Piece, rate: SampleRate) -> Bool {
+  @sample_rate == rate
+    and @samples == piece.samples
+    and @trim_start == piece.trim_start
+    and @trim_end == piece.trim_end
+    and @clips.size == piece.clips.size
+    and every i, clip in piece.clips {
+      @clips[i].file == clip.source.file()
+        and @clips[i].start == clip.span.start
+        and @clips[i].end == clip.span.end
+    }
 }
 
 fn Helper.request_for(self, piece: Piece) -> Request {

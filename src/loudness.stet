@@ -35,8 +35,20 @@ pub fn choose(pieces: [Measured], goal: Goal) -> Adjustment {
         ))
   }
 
-  // An episode that's too quiet to measure is never turned up.
-  claim if result.overall.loudness is none { result.gain <= 0 }
+  // An episode that's too quiet to measure is never turned up, and is only turned down for a peak.
+  claim if result.overall.loudness is none {
+    result.gain == 0 or (result.gain < 0 and result.is_limited_by_peak)
+  }
+
+  // The peak that's reported is the highest one, and if it limited the gain, it's now at the limit.
+  claim every piece in pieces {
+    if piece.levels.peak is some(peak) { result.overall.peak is some(highest) and peak <= highest }
+  }
+
+  claim result.overall.peak is none or pieces.any(piece => piece.levels.peak == result.overall.peak)
+  claim if result.is_limited_by_peak {
+    result.overall.peak is some(peak) and peak + result.gain == goal.peak_limit
+  }
 
   overall = Measurement { loudness: overall_loudness(pieces), peak: highest_peak(pieces) }
   wanted: Decibels = if overall.loudness is some(loudness) { goal.loudness - loudness } else { 0 }

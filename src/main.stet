@@ -14,6 +14,30 @@ import ./pool
 import ./span { Span }
 import ./timeline
 
+// A joining list is only printed once `master` has returned it.
+claim before print(printed) {
+  any mastering.master(_, _, _) returned report { identical(printed, report) }
+}
+
+// A run removes nothing but pieces that timed out and its own folder, and runs nothing but helpers.
+claim before Folder.remove(removed) {
+  any Folder.create_in(_) returned made { identical(made, removed) }
+}
+
+claim before Folder.discard(from, _) {
+  any Folder.create_in(_) returned made { identical(made, from) }
+}
+
+claim never uses files except [
+  files.read,
+  Folder.create_in,
+  Folder.discard,
+  Folder.remove,
+  helper.Helper.ask,
+]
+
+claim never uses programs except [helper.Helper.measure, helper.Helper.process]
+
 // How long it may take to stop the helpers and remove their pieces.
 const time_to_stop = 30s
 
@@ -88,6 +112,17 @@ fn master_and_print(edits: Job, options: Options, output: Folder) -> u8 {
 }
 
 fn run(options: Options) -> u8 {
+  // A run either prints its joining list and keeps its pieces, or fails and tries to remove them.
+  claim if result == 0 { print returned _ and Folder.remove never called }
+  claim after Folder.create_in(_) returned made { result == 0 or Folder.remove(made) called }
+
+  // What's mastered is the job that was read, with the options that were given.
+  claim before mastering.master(edits, settings, _) {
+    (any job.parse(_) returned parsed { parsed == edits })
+      and settings.goal.peak_limit == options.peak_limit
+      and settings.goal.loudness == options.loudness
+  }
+
   source = io.read(options.job_file.path()) catch e { return complain(2, "{e}") }
   edits = job.parse(source) catch e { return complain(2, "{options.job_file.text()}: {e}") }
   output = Folder.create_in(options.out.setting()) catch e { return complain(2, "{e}") }

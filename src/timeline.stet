@@ -78,6 +78,13 @@ pub fn Timeline.of(edits: Job) -> Timeline {
     }
   }
 
+  // What's played of the recording comes from the job's file.
+  claim if succeeds {
+    every segment in result.segments {
+      if segment.clip.source is :recording(file) { file == edits.recording.file }
+    }
+  }
+
   // Each insert plays once, and whole.
   claim if succeeds {
     is_permutation(inserted(result.segments), edits.inserts.map(insert => whole(insert)))
