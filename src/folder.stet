@@ -33,4 +33,10 @@ pub fn Folder.discard(self, kept: Span) { io.remove("{@path}/{file_name(kept)}",
 
 pub fn Folder.remove(self) { io.remove_tree(@path, durable: false) }
 
+// No piece's file can replace another's, or be discarded in its place.
+pub proof fn names_differ(folder: Folder, a: Span, b: Span) {
+  require a != b
+  claim folder.name_for(a) != folder.name_for(b)
+}
+
 fn file_name(kept: Span) -> Text { "{kept.start}-{kept.end}.wav" }
