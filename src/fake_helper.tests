@@ -53,9 +53,9 @@ fn answer(name: Str) -> u8 {
   writes_file = name is not "forgetful" | "makes-folder" | "makes-link"
   if output is some(file) and writes_file { io.save(file, "unfinished") }
 
-  // It measures a sample a second, and processes one in three.
+  // It measures a sample a second, and processes one in three, or all at once if it's "quick".
   hangs = name == "hanging" and has_loudest
-  time = 1s * kept.size * if output is none { 1 } else { 3 }
+  time = 1s * kept.size * if output is none { 1 } else if name == "quick" { 0 } else { 3 }
   if tasks.sleep(if hangs { 1000h } else { time }) is not :woke { return 1 }
 
   (some(file), some(gain)) = (output, request.gain_db) else {

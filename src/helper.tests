@@ -85,9 +85,19 @@ test "a piece is processed, and has to have the length that was ordered" {
   }
 }
 
-test "a helper that takes too long is killed" {
+test "an answer may have 1 MiB, and no more" {
+  answer = `{"loudness":-20,"peak":-3}`
+  answer_with(answer.pad_end(1_048_576))
+  expect leveler().measure(piece()) == :done(Measurement { loudness: -20, peak: -3 })
+  answer_with(answer.pad_end(1_048_577))
+  expect why_measuring_fails() == "the helper printed more than 1 MiB"
+}
+
+test "a helper that takes too long is told to stop, and killed a second later" {
   Exec.register("leveler", Script { steps: [:read_to_end, :sleep(1h)], ignores_signals: true })
+  started = Clock.monotonic()
   expect leveler().measure(piece()) == :timed_out
+  expect (Clock.monotonic() - started).seconds() == 61 and Exec.signals[0] == :term
   expect leveler().process(piece(), 0, "out/a.wav") == :timed_out
   expect Exec.signals.has(:kill)
 }

@@ -118,6 +118,13 @@ test "pieces that time out in either stage are subdivided, and leave no file" wi
   })
 }
 
+test "halves from measuring stay apart for processing" with scenarios {
+  with_tool(() => {
+    report = report_of(master_with("--helper quick --timeout 50s"))
+    expect report.pieces.map(piece => piece.at) == [0, 43] and joined(report) == sample_episode()
+  })
+}
+
 test "the joined pieces, the chapters and the levels are the model's" (
   sketch: Sketch,
   piece: model.Extent,

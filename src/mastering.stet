@@ -135,6 +135,9 @@ fn Plan.measure_all(self, spans: [Span]) -> List<Finished<Measurement>> {
   proved require span.make_up(spans, @episode.size)
   claim if succeeds { span.make_up(result.map(each => each.span), @episode.size) }
 
+  // A meter gets the same overlap to warm up on as the piece will be processed with.
+  claim before Helper.measure(_, piece) { piece == @piece(piece.kept) }
+
   // Each span has the levels that the helper gave for its audio, and no answer is left out.
   claim if succeeds {
     every each in result { was_measured(each, @episode) }

@@ -58,8 +58,9 @@ def expect_failure(message, *options):
     return ran
 
 
-# These runs would inherit an ignored SIGHUP, as under nohup.
+# These runs would inherit a signal that's ignored, as under nohup or in a shell's background job.
 signal.signal(signal.SIGHUP, signal.SIG_DFL)
+signal.signal(signal.SIGINT, signal.SIG_DFL)
 with open("job.json", "w") as file:
     file.write('{"sample_rate":1,"recording":{"file":"take.wav","samples":%d}}' % (300 * HELPERS))
 
@@ -81,7 +82,16 @@ assert "no codec" in expect_failure("exited with code 3").stderr
 use_helper(WAIT_FOR_ALL + """echo '{"loudness":-20,"peak":-3}'\n""")
 expect_failure("couldn't measure")
 
-# The helpers time out. They get SIGTERM first, and carry on until they're killed.
-use_helper("trap ': > warned' TERM\nfor _ in $(seq 600); do sleep 0.1; done\n")
+# Ctrl-C has to wait for helpers that carry on until they're killed, and still cleans up.
+CARRY_ON = "for _ in $(seq 600); do sleep 0.1; done\n"
+use_helper("trap '' TERM\n" + CARRY_ON)
+run = subprocess.Popen(COMMAND, stderr=subprocess.DEVNULL)
+wait_for_helpers()
+run.send_signal(signal.SIGINT)
+assert run.wait(50) == -signal.SIGINT
+expect_nothing_left()
+
+# The helpers time out, and get SIGTERM before they're killed.
+use_helper("trap ': > warned' TERM\n" + CARRY_ON)
 expect_failure("too few to subdivide", "--timeout", "8s", "--shortest", "1h")
 assert os.path.exists("warned")
