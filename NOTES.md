@@ -37,4 +37,6 @@
 - An episode that has no loudness isn't turned up, but is turned down if a peak is past the limit.
 - A helper that's stopped gets SIGTERM, and SIGKILL a second later, with all that it started. One
   that leaves a process running, or prints more than 1 MiB, has failed. Its errors are passed on.
-- A run that's killed outright leaves its folder behind. No later run reads or removes it.
+- A piece has to be a file. A folder of that name fails the run.
+- SIGINT, SIGTERM and SIGHUP stop a run, and it cleans up. One that's killed outright, as by SIGKILL
+  or SIGQUIT, leaves its folder behind. No later run reads or removes it.

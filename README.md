@@ -63,22 +63,40 @@ played in order, each with a `file`, a `start` and an `end`. File names are just
 | `process` | Apply the request's `gain_db` to the whole piece, overlap included, and write it to the file `output`. | `{"samples": 256000}`, the number written |
 
 ## What's proved
+These hold for the report of any run that succeeds, whichever pieces time out and in whatever order
+they finish. That a run does succeed is only tested.
+
 - The timeline plays each sample that isn't cut exactly once and in order, and none that is. Each
-  insert plays once, whole and at its place.
-- Whichever pieces time out, and in whatever order they finish, the pieces of a run that succeeds
-  play that timeline sample for sample once their overlaps are trimmed.
-- No piece is processed until every sample is in a measured piece. They're all ordered with one
-  gain, which puts no measured peak past the limit.
-- The gain brings the overall loudness to the target, unless that would put a peak past the limit,
-  and then it puts that peak at the limit. Averaging the pieces' loudness is only tested.
-- A chapter mark lands on the first kept sample at or after it, or is reported as dropped if
-  there's none. Writing that position as a time is only tested.
+  insert plays once, whole and at its place. The order of inserts at one place is only tested.
+- The joining list describes the very pieces that were ordered from the helper. Once they're
+  trimmed, they play that timeline sample for sample, each from its listed position, and no two
+  share a file name.
+- A piece is only listed if the helper answered with the ordered length, and a file was then found.
+  That the right name is looked up is only tested.
+- No piece is processed until every sample is in a measured piece, and each measurement counts for
+  the piece that it was made of, at that piece's length.
+- Every piece is ordered with the report's `gain_db`, which puts no peak that was read from a helper
+  past the limit. The report's `peak` is the highest of them.
+- The gain brings the report's `loudness` to the target, unless that would put a peak past the
+  limit, and then it puts that peak at the limit. An episode with no loudness is only changed to
+  bring a peak down to the limit. Averaging the pieces' loudness is only tested.
+- A chapter mark lands on the first kept sample at or after it, or is reported as dropped if there's
+  none. Writing that position as a time, and the chapters' order, are only tested.
+
+A run only counts as a success once its output has been written, and then it doesn't remove its
+folder. One that fails after making its folder tries to remove it, unless it panics, and no run asks
+to remove any other. The exit codes, that the folder is a new one, and that it's really gone
+afterward are only tested.
 
 ## What's only tested or checked
-Reading the job and the helper's answers, matching each answer to its piece, and turning the pieces
-into requests and into the printed list are tested. So are the choice of silences, the limit on
-helpers, timeouts, signals and cleaning up. The tests compare whole runs with a model that works a
-sample at a time, inject faults, and join real WAV files.
+The proofs stop at JSON. Reading the job and the helper's answers, rounding their levels, and
+writing the requests and the report as text are tested. So are the options, the choice of silences,
+the limit on helpers, timeouts, signals and stopping the helpers. The tests compare whole runs with
+a model that works a sample at a time, inject faults, join real WAV files, and look for real
+processes left behind.
 
-Every run checks that the helper reported the ordered length for each piece, and left a file. What's
-in that file, and the measurements, are taken on trust.
+A proof can't follow the queues between the workers and the schedule. So every run checks that the
+pieces which the workers finished are exactly those in the schedule, and would panic if they
+weren't.
+
+What's in a piece's file, and the measurements, are taken on trust.

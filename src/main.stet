@@ -19,7 +19,7 @@ claim before print(printed) {
   any mastering.master(_, _, _) returned report { identical(printed, report) }
 }
 
-// A run removes nothing but pieces that timed out and its own folder, and runs nothing but helpers.
+// A run only removes things by way of the folder that it made, and runs nothing but helpers.
 claim before Folder.remove(removed) {
   any Folder.create_in(_) returned made { identical(made, removed) }
 }
@@ -88,6 +88,8 @@ fn complain(exit_code: u8, message: Str) -> u8 {
 fn describe(piece: Span) -> Text { "samples {piece.start} to {piece.end} of the episode" }
 
 fn print(report: Report) {
+  claim if succeeds { io.write_stdout returned _ }
+
   io.write_stdout(json.pretty(json.encode(report)) + "\n")
   for mark in report.dropped_chapters {
     Log.line("mastering: nothing is kept from chapter {mark.title} on, so it was dropped")
@@ -116,7 +118,7 @@ fn run(options: Options) -> u8 {
   claim if result == 0 { print returned _ and Folder.remove never called }
   claim after Folder.create_in(_) returned made { result == 0 or Folder.remove(made) called }
 
-  // What's mastered is the job that was read, with the options that were given.
+  // What's mastered is the job that was read, with the target and the limit that were given.
   claim before mastering.master(edits, settings, _) {
     (any job.parse(_) returned parsed { parsed == edits })
       and settings.goal.peak_limit == options.peak_limit

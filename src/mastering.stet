@@ -81,6 +81,7 @@ pub fn master(edits: Job, settings: Settings, output: Folder) -> Report {
       chosen = loudness.choose(levels_of(measured), settings.goal)
       span.make_up(measured.map(each => each.span), edited.size)
         and (every each in measured { was_measured(each, edited) })
+        and has_every_answer(measured)
         and result.gain_db == chosen.gain
         and result.limited_by_peak == chosen.is_limited_by_peak
         and result.loudness == chosen.overall.loudness
@@ -189,8 +190,8 @@ fn Plan.process_all(self, spans: [Span], gain: Decibels, output: Folder) -> List
   claim before Helper.process(_, _, ordered, _) { ordered == gain }
 
   // Whichever spans time out, the very pieces that the helper finished play the episode, sample for
-  // sample. Keep this one claim: a claim that names no calls can't be proved from the pool's, which
-  // do.
+  // sample. The two halves are one claim, since the first alone names no calls, and then the prover
+  // doesn't use what it knows of them.
   claim if succeeds {
     pieces.join_up(result, @episode) and every piece in result { was_finished(piece, gain, output) }
   }

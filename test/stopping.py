@@ -1,5 +1,5 @@
 #!/usr/bin/env python3
-"""Ends runs of the built program in several ways, and looks for processes and pieces left behind."""
+"""Ends runs of the built program in several ways, and looks for what they leave behind."""
 import os
 import pty
 import signal
