@@ -55,3 +55,13 @@ expect_success("""#!/bin/bash
 exec 2> >(tee -a helper.log >&2)
 exec ./work "$1"
 """)
+
+# Whatever a helper's last process holds open, and wherever it runs, it's waited for. If it's the one
+# that passes on the answer or writes the piece, those are whole.
+LEAVE_GROUP = f"{sys.executable} -c 'import os, time; os.setsid(); time.sleep(0.5)'"
+for last_process in ["sleep 0.5", LEAVE_GROUP]:
+    for streams in ["", "> /dev/null 2>&1"]:
+        expect_success(f'#!/bin/sh\n./work "$1"\n{last_process} {streams} &\n')
+
+expect_success('#!/bin/bash\n./work "$1" > >(sleep 0.5; cat)\n')
+expect_success('#!/bin/bash\ncat > >(sleep 0.5; ./work "$1")\n')
