@@ -36,7 +36,9 @@
 - Levels have two decimal places, from -1000 to 1000 dB, and a measured peak is rounded up.
 - An episode that has no loudness isn't turned up, but is turned down if a peak is past the limit.
 - A helper that's stopped gets SIGTERM, and SIGKILL a second later, with all that it started. One
-  that leaves a process running, or prints more than 1 MiB, has failed. Its errors are passed on.
+  that prints more than 1 MiB has failed. Its errors are passed on.
+- What a helper started has 5 seconds to end after the helper does, which counts toward `--timeout`.
+  Anything that's still running then is killed, and the helper has failed.
 - A piece has to be a file. A folder of that name fails the run.
 - SIGINT, SIGTERM and SIGHUP stop a run, and it cleans up. One that's killed outright, as by SIGKILL
   or SIGQUIT, leaves its folder behind. No later run reads or removes it.

@@ -19,6 +19,10 @@ pub data Failed { task: Task, span: Span, reason: Text }
 // An answer is a line of JSON, so a helper that prints more than this has gone wrong.
 const max_answer_bytes = 1 << 20
 
+// How long the processes that a helper started may take to end after it does. Some only end because
+// it has, such as a `tee` that it writes to.
+const time_to_follow = 5s
+
 data Request is Json {
   sample_rate: SampleRate,
   clips: List<RequestedClip>,
@@ -114,7 +118,7 @@ fn Helper.ask(self, task: Task, kept: Span, request: Request) -> List<u8>? {
   options = exec.Start {
     error: :inherit,
     // A helper is often a script, and what it started mustn't go on writing after a timeout.
-    group: :tree(0s),
+    group: :tree(time_to_follow),
     input_permit: exec.any_input(),
   }
 
