@@ -125,16 +125,18 @@ fn Helper.ask(self, task: Task, kept: Span, request: Request) -> List<u8>? {
   input = json.encode(request) + "\n"
   ran = exec.run(command, options, @time_limit, max_answer_bytes, input.bytes) catch e {
     if e.reason is :timed_out { return none }
-    reason = if e.result.status is :too_large {
-      "the helper printed more than 1 MiB"
-    } else {
-      "{e}"
-    }
-
-    fail Failed { task, span: kept, reason }
+    fail Failed { task, span: kept, reason: describe_failure(e) }
   }
 
   copy ran.output_if_ok() else fail Failed { task, span: kept, reason: describe_end(ran.status) }
+}
+
+fn describe_failure(failure: exec.RunError) -> Text {
+  if failure.result.status is :too_large { return "the helper printed more than 1 MiB" }
+  match failure.reason {
+    :output_incomplete => "the helper left a process running"
+    else => "{failure}"
+  }
 }
 
 fn describe_end(status: exec.ExitStatus) -> Text {

@@ -80,7 +80,7 @@ assert "no codec" in expect_failure("exited with code 3").stderr
 
 # The helpers answer, but each leaves a process running.
 use_helper(WAIT_FOR_ALL + """echo '{"loudness":-20,"peak":-3}'\n""")
-expect_failure("couldn't measure")
+expect_failure("the helper left a process running")
 
 # Ctrl-C has to wait for helpers that carry on until they're killed, and still cleans up.
 CARRY_ON = "for _ in $(seq 600); do sleep 0.1; done\n"
