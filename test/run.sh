@@ -33,6 +33,16 @@ expect_exit 2 "$PROGRAM" job.json --helper true --out job.json
 expect_exit 2 "$PROGRAM" job.json --helper true --out "$(printf 'bad\377')"
 expect_text err UTF-8
 
+# The limits in package.stet run no program that's inside --out, and the user is told what to change.
+mkdir -p show/bin
+printf '#!/bin/sh\n' > show/bin/helper
+chmod +x show/bin/helper
+for folder in . "$PWD" show show/bin/; do
+  expect_exit 1 "$PROGRAM" job.json --helper show/bin/helper --out "$folder"
+  expect_text err "can't be inside --out"
+  test -z "$(find "$folder" -name 'run-*')"
+done
+
 # A helper that prints without end is stopped.
 expect_exit 1 "$PROGRAM" job.json --helper yes --out pieces
 expect_text err 'the helper printed more than 1 MiB'
