@@ -10,6 +10,9 @@
   differently. An exact figure would need helpers to report every block.
 - **Should a helper that fails be tried again?** The spec only speaks of timeouts, so any other
   failure ends the run.
+- **Should a helper inside `--out` be allowed, as with `--out .`?** It's refused, since the limits in
+  package.stet run nothing from a folder that the program may edit. `may run anything` would allow
+  it, but then those limits wouldn't restrict which programs run at all.
 
 ## Rules that must always hold
 1. After the overlaps are trimmed, every sample that I kept is in my episode exactly once and in

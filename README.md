@@ -28,7 +28,8 @@ lists are optional and may be in any order. An insert plays just before the samp
     tmp/main job.json --helper example/helper.py --out pieces --piece 30s > episode.json
 
 `--help` lists the other options, such as `--jobs`, `--timeout`, `--overlap`, `--loudness` and
-`--peak-limit`. Each run writes its pieces in a new folder inside `--out`. The output is like this:
+`--peak-limit`. Each run writes its pieces in a new folder inside `--out`. The helper can't be
+anywhere inside `--out`, so `--out .` won't do for one that's beside the job. The output is like this:
 
 ```json
 {

@@ -135,6 +135,8 @@ fn describe_failure(failure: exec.RunError) -> Text {
   if failure.result.status is :too_large { return "the helper printed more than 1 MiB" }
   match failure.reason {
     :output_incomplete => "the helper left a process running"
+    // The limits in package.stet refuse a program that's in a folder which this one may edit.
+    :file(:denied) => "{failure}. A helper has to be an executable file, and can't be inside --out"
     else => "{failure}"
   }
 }

@@ -44,7 +44,7 @@ const time_to_stop = 30s
 // Has an edited episode measured and leveled in pieces, and prints how to join them.
 data Options {
   job_file: cli.File,
-  helper: cli.Setting,        // the program that measures and processes a piece
+  helper: cli.Setting,        // the program, outside --out, that measures and processes a piece
   out: cli.File,              // where to make a folder for this run's pieces
   jobs: Jobs = 4,             // how many helpers to run at once
   timeout: Positive = 10m,    // how long a helper may take before its piece is subdivided
