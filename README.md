@@ -72,15 +72,17 @@ they finish. That a run does succeed is only tested.
 - The joining list describes the very pieces that were ordered from the helper. Once they're
   trimmed, they play that timeline sample for sample, each from its listed position, and no two
   share a file name.
-- A piece is only listed if the helper answered with the ordered length, and a file was then found.
-  That the right name is looked up is only tested.
+- A piece is only listed if the helper exited with 0 and answered with the ordered length, and a
+  file was then found. Only a piece that timed out has its file removed. That the right name is
+  looked up or removed is only tested.
 - No piece is processed until every sample is in a measured piece, and each measurement counts for
   the piece that it was made of, at that piece's length.
 - Every piece is ordered with the report's `gain_db`, which puts no peak that was read from a helper
   past the limit. The report's `peak` is the highest of them.
 - The gain brings the report's `loudness` to the target, unless that would put a peak past the
-  limit, and then it puts that peak at the limit. An episode with no loudness is only changed to
-  bring a peak down to the limit. Averaging the pieces' loudness is only tested.
+  limit, and then it puts that peak at the limit and says `limited_by_peak`. An episode with no
+  loudness is only changed to bring a peak down to the limit. Averaging the pieces' loudness is only
+  tested.
 - A chapter mark lands on the first kept sample at or after it, or is reported as dropped if there's
   none. Writing that position as a time, and the chapters' order, are only tested.
 
@@ -90,11 +92,11 @@ to remove any other. The exit codes, that the folder is a new one, and that it's
 afterward are only tested.
 
 ## What's only tested or checked
-The proofs stop at JSON. Reading the job and the helper's answers, rounding their levels, and
-writing the requests and the report as text are tested. So are the options, the choice of silences,
-the limit on helpers, timeouts, signals and stopping the helpers. The tests compare whole runs with
-a model that works a sample at a time, inject faults, join real WAV files, and look for real
-processes left behind.
+The proofs stop at JSON. Reading the job and the helper's answers, rounding their levels, putting
+each clip's file name in a request, sending the requests and writing the report are tested. So are
+the options, the choice of silences, the limit on helpers, timeouts, signals and stopping the
+helpers. The tests compare whole runs with a model that works a sample at a time, inject faults,
+join real WAV files, and look for real processes left behind.
 
 A proof can't follow the queues between the workers and the schedule. So every run checks that the
 pieces which the workers finished are exactly those in the schedule, and would panic if they

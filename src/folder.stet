@@ -31,7 +31,11 @@ pub fn Folder.has(self, kept: Span) -> Bool {
 
 pub fn Folder.discard(self, kept: Span) { io.remove("{@path}/{file_name(kept)}", durable: false) }
 
-pub fn Folder.remove(self) { io.remove_tree(@path, durable: false) }
+pub fn Folder.remove(self) {
+  claim before io.remove_tree(removed, _) { identical(removed, @path) }
+
+  io.remove_tree(@path, durable: false)
+}
 
 // No piece's file can replace another's, or be discarded in its place.
 pub proof fn names_differ(folder: Folder, a: Span, b: Span) {

@@ -110,6 +110,13 @@ fn Helper.request_for(self, piece: Piece) -> Request {
 
 // Returns what the helper printed, or none if it timed out.
 fn Helper.ask(self, task: Task, kept: Span, request: Request) -> List<u8>? {
+  // Only a helper that exited with 0 is believed.
+  claim if succeeds and result is some(answer) {
+    any exec.run(_, _, _, _, _, _) returned ran {
+      ran.status == :exited(0) and ran.unchecked_output == answer
+    }
+  }
+
   command: Command = match task {
     :measure => "{@program} measure"
     :process => "{@program} process"

@@ -50,6 +50,11 @@ pub fn choose(pieces: [Measured], goal: Goal) -> Adjustment {
     result.overall.peak is some(peak) and peak + result.gain == goal.peak_limit
   }
 
+  // The user is told if, and only if, the episode falls short of the target.
+  claim if result.overall.loudness is some(loudness) {
+    result.is_limited_by_peak == (loudness + result.gain != goal.loudness)
+  }
+
   overall = Measurement { loudness: overall_loudness(pieces), peak: highest_peak(pieces) }
   wanted: Decibels = if overall.loudness is some(loudness) { goal.loudness - loudness } else { 0 }
   if overall.peak is some(peak) and peak + wanted > goal.peak_limit {

@@ -36,6 +36,7 @@ claim never uses files except [
   helper.Helper.ask,
 ]
 
+claim never uses io.remove_tree except [Folder.remove]
 claim never uses programs except [helper.Helper.measure, helper.Helper.process]
 
 // How long it may take to stop the helpers and remove their pieces.

@@ -95,6 +95,16 @@ pub fn master(edits: Job, settings: Settings, output: Folder) -> Report {
     result.chapters == moved.chapters and result.dropped_chapters == moved.dropped
   }
 
+  // A piece's file is only looked for once the helper says that it's written, and is only removed
+  // if the helper timed out on it.
+  claim before Folder.has(_, kept) {
+    any Helper.process(_, piece, _, _) returned :done(_) { piece.kept == kept }
+  }
+
+  claim before Folder.discard(_, kept) {
+    any Helper.process(_, piece, _, _) returned :timed_out { piece.kept == kept }
+  }
+
   // Every piece gets the same gain, which `process_all` is given once.
   claim never uses Helper.process except [Plan.process_all]
   claim Plan.process_all.calls.size <= 1
