@@ -215,6 +215,16 @@ test "a helper that fails or always hangs fails the run" with scenarios {
   })
 }
 
+test "a helper has ten minutes, unless --timeout says otherwise" with scenarios {
+  (option, limit) = each(("", 10m), ("--timeout 3m", 3m))
+  with_tool(() => {
+    started = Clock.monotonic()
+    expect master_with("--helper hanging --shortest 1h {option}")
+      == failure(1, "samples 0 to 85 of the episode timed out, and are too few to subdivide")
+    expect (Clock.monotonic() - started).seconds() == limit.seconds()
+  })
+}
+
 test "a signal stops the run, and removes its pieces but not an earlier run's" with scenarios {
   // Measuring takes about 20 s, and processing 60 s more.
   (delay, has_files) = each((10s, false), (50s, true))
