@@ -6,10 +6,17 @@
 - **Does a chapter begin before or after an insert at the same place?** After it. A mark stays with
   its sample of the recording, so a chapter at 0 begins after an intro that's inserted at 0.
 - **Is the overall loudness close enough?** It's the pieces' power, averaged by length, without
-  those that have no loudness. A meter that gates out pauses may read the joined episode a little
-  differently. An exact figure would need helpers to report every block.
+  those that have no loudness. A LUFS meter also leaves out quiet pauses, so an episode with long
+  ones comes out too loud: by 0.8 dB if a sixth of it is room tone, and by 3 dB if half is. The gain
+  then also depends on `--piece` and on what timed out. The peak limit still holds. An exact figure
+  would need helpers to report every block.
 - **Should a helper that fails be tried again?** The spec only speaks of timeouts, so any other
   failure ends the run.
+- **Should file names in the job start from the job's folder?** They're passed on as they are, so
+  they start from the working folder. ep2/job.json, run from a folder that has another take.wav,
+  masters that one without a warning if it's long enough.
+- **Should the pieces be synced to disk before the list is printed?** They aren't, so unless the
+  helper does it, a power cut just after a run can leave a list whose pieces are incomplete.
 - **Should a helper inside `--out` be allowed, as with `--out .`?** It's refused, since the limits in
   package.stet run nothing from a folder that the program may edit. `may run anything` would allow
   it, but then those limits wouldn't restrict which programs run at all.
@@ -42,6 +49,8 @@
   that prints more than 1 MiB has failed. Its errors are passed on.
 - What a helper started has 5 seconds to end after the helper does, which counts toward `--timeout`.
   Anything that's still running then is killed, and the helper has failed.
-- A piece has to be a file. A folder of that name fails the run.
-- SIGINT, SIGTERM and SIGHUP stop a run, and it cleans up. One that's killed outright, as by SIGKILL
-  or SIGQUIT, leaves its folder behind. No later run reads or removes it.
+- A piece has to be a file. A folder of that name, or a link that leads elsewhere, fails the run.
+- SIGINT, SIGTERM and SIGHUP stop a run, and it cleans up. One that's killed outright, as by
+  SIGKILL, SIGQUIT or a second Ctrl-C, leaves its folder behind. No later run reads or removes it.
+- A run that's signaled as it prints has 2 seconds to finish that. If it does, it keeps its pieces,
+  and still ends by the signal.

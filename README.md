@@ -23,13 +23,16 @@ Build it with `stet build`, which writes tmp/main. Describe the edit in job.json
 ```
 
 Positions count samples of the unedited recording, from 0, and an `end` isn't included. The four
-lists are optional and may be in any order. An insert plays just before the sample `at`.
+lists are optional and may be in any order. An insert plays just before the sample `at`. File names
+start from the working folder, and not from the job's.
 
     tmp/main job.json --helper example/helper.py --out pieces --piece 30s > episode.json
 
 `--help` lists the other options, such as `--jobs`, `--timeout`, `--overlap`, `--loudness` and
 `--peak-limit`. Each run writes its pieces in a new folder inside `--out`. The helper can't be
-anywhere inside `--out`, so `--out .` won't do for one that's beside the job. The output is like this:
+anywhere inside `--out`, so `--out .` won't do if it's below the working folder.
+
+The output is like this:
 
 ```json
 {
@@ -53,7 +56,8 @@ that fails or is interrupted removes its pieces.
 
 ## Writing a helper
 A helper is run as `HELPER measure` or `HELPER process`. It reads one JSON request from standard
-input, prints one JSON answer and exits with 0. example/helper.py is one for 16-bit mono WAV files.
+input, prints one JSON answer and exits with 0. Any process that it starts has to end within 5
+seconds after that. example/helper.py is one for 16-bit mono WAV files.
 
 A request has `sample_rate`, `clips`, `samples`, `trim_start` and `trim_end`. The piece is its clips
 played in order, each with a `file`, a `start` and an `end`. File names are just as the job has them.
