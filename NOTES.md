@@ -1,25 +1,14 @@
 # Notes
 
 ## Open questions
-- **What becomes of a chapter mark that has no kept sample after it?** It can't move to one, so it's
-  left out of the chapters, and reported.
-- **Does a chapter begin before or after an insert at the same place?** After it. A mark stays with
-  its sample of the recording, so a chapter at 0 begins after an intro that's inserted at 0.
 - **Is the overall loudness close enough?** It's the pieces' power, averaged by length, without
   those that have no loudness. A LUFS meter also leaves out quiet pauses, so an episode with long
   ones comes out too loud: by 0.8 dB if a sixth of it is room tone, and by 3 dB if half is. The gain
   then also depends on `--piece` and on what timed out. The peak limit still holds. An exact figure
   would need helpers to report every block.
-- **Should a helper that fails be tried again?** The spec only speaks of timeouts, so any other
-  failure ends the run.
 - **Should file names in the job start from the job's folder?** They're passed on as they are, so
   they start from the working folder. ep2/job.json, run from a folder that has another take.wav,
   masters that one without a warning if it's long enough.
-- **Should the pieces be synced to disk before the list is printed?** They aren't, so unless the
-  helper does it, a power cut just after a run can leave a list whose pieces are incomplete.
-- **Should a helper inside `--out` be allowed, as with `--out .`?** It's refused, since the limits in
-  package.stet run nothing from a folder that the program may edit. `may run anything` would allow
-  it, but then those limits wouldn't restrict which programs run at all.
 
 ## Rules that must always hold
 1. After the overlaps are trimmed, every sample that I kept is in my episode exactly once and in
@@ -36,6 +25,8 @@
   recording, is refused. So is an unknown name in the job, and an edit that leaves nothing at all.
 - An insert inside a cut plays where the cut was. Inserts at one place play in the job's order.
 - Chapters are listed in the recording's order. Two marks that land on one sample are both kept.
+- A mark that has no kept sample after it is left out of the chapters, and reported.
+- A chapter begins after an insert at its place, so one at 0 begins after an intro at 0.
 - A chapter's time is rounded down to a millisecond, and an option's time up to a sample.
 - A seam moves up to a quarter of `--piece` to reach a silence, and goes in the middle of the part
   that's in reach. With no silence there, it stays where it was. The last piece may be half as long
@@ -45,6 +36,9 @@
 - The run fails if a piece that's no longer than `--shortest` times out. That leaves out its overlap.
 - Levels have two decimal places, from -1000 to 1000 dB, and a measured peak is rounded up.
 - An episode that has no loudness isn't turned up, but is turned down if a peak is past the limit.
+- A helper that fails isn't tried again within the run. Any failure but a timeout ends the run.
+- A helper inside `--out` is refused. The limits in package.stet aren't to be loosened to allow it.
+- Syncing a piece to disk is the helper's job. The program doesn't do it before printing the list.
 - A helper that's stopped gets SIGTERM, and SIGKILL a second later, with all that it started. One
   that prints more than 1 MiB has failed. Its errors are passed on.
 - What a helper started has 5 seconds to end after the helper does, which counts toward `--timeout`.

@@ -67,6 +67,9 @@ played in order, each with a `file`, a `start` and an `end`. File names are just
 | `measure` | Measure what's between the trims. The overlap can warm up a filter. | `{"loudness": -19.2, "peak": -3.1}`, in LUFS and dBFS. Either is null if it's silent, but a loudness needs a peak. |
 | `process` | Apply the request's `gain_db` to the whole piece, overlap included, and write it to the file `output`. | `{"samples": 256000}`, the number written |
 
+Syncing a piece to disk is the helper's job. Sync the file and its folder before you answer, or a
+power cut just after a run can leave a joining list whose pieces are incomplete.
+
 ## What's proved
 These hold for the report of any run that succeeds, whichever pieces time out and in whatever order
 they finish. That a run does succeed is only tested.

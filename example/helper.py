@@ -3,6 +3,7 @@
 import array
 import json
 import math
+import os
 import sys
 import wave
 
@@ -33,12 +34,20 @@ def measure(request, samples):
     return {"loudness": decibels(average), "peak": decibels(max(map(abs, kept)))}
 
 
+def sync(path):
+    descriptor = os.open(path, os.O_RDONLY)
+    os.fsync(descriptor)
+    os.close(descriptor)
+
+
 def process(request, samples):
     factor = 10 ** (request["gain_db"] / 20)
     leveled = array.array("h", (int(sample * factor) for sample in samples))
     with wave.open(request["output"], "wb") as output:
         output.setparams((1, 2, request["sample_rate"], 0, "NONE", ""))
         output.writeframes(leveled.tobytes())
+    sync(request["output"])
+    sync(os.path.dirname(request["output"]))
     return {"samples": len(leveled)}
 
 
