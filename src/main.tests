@@ -174,6 +174,28 @@ test "the options' times are counted in the job's samples" with scenarios {
   })
 }
 
+const job_with_every_kind_of_name =
+  `{"sample_rate":10,"recording":{"file":"take.wav","samples":50},`
+    + `"inserts":[{"at":0,"file":"../intro.wav","samples":5},`
+    + `{"at":50,"file":"/ads/a.wav","samples":5},{"at":50,"file":"store://ads/b.wav","samples":5}]}`
+
+// The files that the helper was asked to play, in the episode's order.
+fn files_played(report: Report) -> List<Text> {
+  var files = joined(report).map(sample => sample.file)
+  files.dedup()
+  files
+}
+
+test "a relative name starts from the job's folder" with scenarios {
+  with_tool(() => {
+    write_file("shows/ep2/job.json", job_with_every_kind_of_name)
+    report = report_of(run_command("shows/ep2/job.json --helper good --out out --piece 10s"))
+    expect files_played(report)
+      == ["shows/ep2/../intro.wav", "shows/ep2/take.wav", "/ads/a.wav", "store://ads/b.wav"]
+    expect files_in_out() == [report.pieces[0].file]
+  })
+}
+
 test "two runs at once in one folder each get their own pieces" with scenarios {
   with_tool(() => {
     other = start_command("job.json --out out --helper good --piece 20s --loudness -30")

@@ -43,6 +43,16 @@ for folder in . "$PWD" show show/bin/; do
   test -z "$(find "$folder" -name 'run-*')"
 done
 
+# This helper says what it was asked, and fails.
+printf '#!/bin/sh\ncat >&2\nexit 1\n' > tells
+chmod +x tells
+
+# A job that's piped in has no folder, so its names are passed on as they are.
+echo '{"sample_rate":10,"recording":{"file":"take.wav","samples":50},
+  "inserts":[{"at":0,"file":"../intro.wav","samples":5}]}' |
+  expect_exit 1 "$PROGRAM" /dev/stdin --helper ./tells --out pieces
+expect_text err '[{"file":"../intro.wav","start":0,"end":5},{"file":"take.wav",'
+
 # A helper that prints without end is stopped.
 expect_exit 1 "$PROGRAM" job.json --helper yes --out pieces
 expect_text err 'the helper printed more than 1 MiB'
