@@ -5,6 +5,7 @@ import server/scenarios {
 import unix { SignalKind }
 import ./activity { Activity, Counts }
 import ./fake_helper { Written }
+import ./job { Insert, Recording }
 import ./model { Sample, Sketch }
 
 // The episode has 85 samples: 5 of intro, and then 0 to 10, 20 to 90 of the recording.
@@ -193,6 +194,41 @@ test "a relative name starts from the job's folder" with scenarios {
     expect files_played(report)
       == ["shows/ep2/../intro.wav", "shows/ep2/take.wav", "/ads/a.wav", "store://ads/b.wav"]
     expect files_in_out() == [report.pieces[0].file]
+  })
+}
+
+// Names are made of the parts that could be mistaken for a root, a URL or something to tidy.
+table NamePart | text: Str {
+  word         | "é a"
+  slash        | "/"
+  dot          | "."
+  colon        | ":"
+  scheme       | "://"
+}
+
+type Name = List<NamePart> where 1 <= it.size <= 4
+
+fn spell(name: Name) -> Text { name.map(part => part.text).join("") }
+
+test "wherever the job is, the helper gets the model's name for every file" (
+  recording: Name,
+  insert: Name,
+) with scenarios {
+  job_path = each("job.json", "./job.json", "ep2/job.json", "shows/../ep2//job.json")
+  edits = Job {
+    sample_rate: 1,
+    recording: Recording { file: spell(recording), samples: 2 },
+    inserts: [Insert { at: 1, file: spell(insert), samples: 1 }],
+  }
+
+  with_tool(() => {
+    for path in ["job.json", "ep2/job.json", "shows/job.json"] {
+      write_file(path, json.encode(edits))
+    }
+
+    report = report_of(run_command("{job_path} --helper good --out out --piece 1s"))
+    expect joined(report) == model.episode(edits)
+      .map(sample => Sample { ..sample, file: model.name_for_helper(job_path, sample.file) })
   })
 }
 

@@ -70,3 +70,12 @@ pub fn chapter_position(edits: Job, mark: Int) -> Int? {
 pub fn is_silent(edits: Job, sample: Sample) -> Bool {
   sample.file == edits.recording.file and is_in(edits.silences, sample.index)
 }
+
+// The name by which a helper is to know a file that's named in the job at `job_path`.
+pub fn name_for_helper(job_path: Str, name: Str) -> Text {
+  if name.starts_with("/") or name.contains("://") or job_path.starts_with("/dev/") { return name }
+
+  var folder: Text = job_path
+  while not folder.is_empty() and not folder.ends_with("/") { _ = folder.pop() }
+  folder + name
+}
