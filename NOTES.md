@@ -6,9 +6,10 @@
   ones comes out too loud: by 0.8 dB if a sixth of it is room tone, and by 3 dB if half is. The gain
   then also depends on `--piece` and on what timed out. The peak limit still holds. An exact figure
   would need helpers to report every block.
-- **Should file names in the job start from the job's folder?** They're passed on as they are, so
-  they start from the working folder. ep2/job.json, run from a folder that has another take.wav,
-  masters that one without a warning if it's long enough.
+- **Should a job in a real folder below /dev/, such as /dev/shm/ep2, master the files beside it?**
+  Rule 7 would have it so, but the ticket excepts every JOB that begins with `/dev/`, and that's
+  followed. So its names start from the working folder, with no warning. The other way round, a job
+  that's piped in as /proc/self/fd/N, as by zsh's `<(…)`, has its files looked for there, and fails.
 
 ## Rules that must always hold
 1. After the overlaps are trimmed, every sample that I kept is in my episode exactly once and in
@@ -19,10 +20,13 @@
    adjustment.
 5. I only get a joining list if every piece in it was finished, at the length that was ordered.
 6. A run that fails or is stopped leaves no helper running, and no run harms another's pieces.
+7. A job whose names are relative masters the files beside it, whichever folder I run it from. A JOB
+   that begins with `/dev/` counts as piped in, and has no folder.
 
 ## Other rules
 - Cuts may overlap, and so may silences. One that's empty, or anything that's past the end of the
   recording, is refused. So is an unknown name in the job, and an edit that leaves nothing at all.
+- A job is refused, with exit code 2, if a name needs its folder, and that isn't UTF-8 as typed.
 - An insert inside a cut plays where the cut was. Inserts at one place play in the job's order.
 - Chapters are listed in the recording's order. Two marks that land on one sample are both kept.
 - A mark that has no kept sample after it is left out of the chapters, and reported.

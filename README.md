@@ -23,8 +23,13 @@ Build it with `stet build`, which writes tmp/main. Describe the edit in job.json
 ```
 
 Positions count samples of the unedited recording, from 0, and an `end` isn't included. The four
-lists are optional and may be in any order. An insert plays just before the sample `at`. File names
-start from the working folder, and not from the job's.
+lists are optional and may be in any order. An insert plays just before the sample `at`.
+
+File names start from the job's folder. The helper gets JOB as you typed it, up to its last `/`,
+followed by the name. Nothing is tidied or looked up, so `../intro.wav` in ep2/job.json becomes
+`ep2/../intro.wav`. A name is passed on as it is if it begins with `/` or contains `://`, or if JOB
+has no `/` or begins with `/dev/`, as a job that's piped in does. `--helper` and `--out` start from
+the working folder.
 
     tmp/main job.json --helper example/helper.py --out pieces --piece 30s > episode.json
 
@@ -60,7 +65,8 @@ input, prints one JSON answer and exits with 0. Any process that it starts has t
 seconds after that. example/helper.py is one for 16-bit mono WAV files.
 
 A request has `sample_rate`, `clips`, `samples`, `trim_start` and `trim_end`. The piece is its clips
-played in order, each with a `file`, a `start` and an `end`. File names are just as the job has them.
+played in order, each with a `file`, a `start` and an `end`. A helper runs in the working folder, and
+can open each `file` from there.
 
 | Task | What to do | Answer |
 |-|-|-|

@@ -1,6 +1,7 @@
 // The job file, which describes a recording and how it's to be edited. Every position in it counts
 // samples of the recording as it was before the edit.
 import json { Json }
+import system
 import ./span { Span }
 
 pub type SampleRate = Int where 1 <= it <= 0xffff_ffff  // This is what a WAV header can hold.
@@ -36,3 +37,34 @@ pub Job is Json
 
 // Unknown names are refused, since a misspelled "cuts" would publish what was meant to be cut.
 pub fn parse(source: [u8]) -> Job { json.decode_strict<Job>(source) }
+
+// A name is sent to a helper as JSON, which can't hold bytes that aren't UTF-8.
+pub data FolderNotUtf8 {}
+
+// Returns the job that was read from `path`, with each file named as a helper has to open it.
+pub fn Job.located_at(self, path: Str) -> Job {
+  // Every name is located, and nothing else about the edit changes.
+  claim if succeeds {
+    identical(result, Job { ..self, recording: result.recording, inserts: result.inserts })
+      and result.recording == Recording { ..@recording, file: locate(@recording.file, path) }
+      and result.inserts.size == @inserts.size
+      and every i, insert in @inserts {
+        result.inserts[i] == Insert { ..insert, file: locate(insert.file, path) }
+      }
+  }
+
+  var located = self
+  located.recording.file = locate(@recording.file, path)
+  for edit insert in located.inserts { insert.file = locate(insert.file, path) }
+  located
+}
+
+// Nothing is tidied, since `ep2/..` isn't the working folder if ep2 is a link.
+fn locate(name: FileName, job_path: Str) -> FileName {
+  is_piped = job_path.starts_with("/dev/")
+  if name.starts_with("/") or name.contains("://") or is_piped { return name }
+
+  (folder, some(_)) = job_path.cut_last('/') else return name
+  if system.raw_name_bytes(folder) != folder.bytes { fail FolderNotUtf8 {} }
+  "{folder}/{name}"
+}

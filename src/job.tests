@@ -44,3 +44,16 @@ test "a misspelled or repeated list is refused" {
   expect refusal(job_with(`"cut":[]`)).contains("cut")
   expect parse(job_with(`"cuts":[{"start":1,"end":2}],"cuts":[]`)) fails json.Error { .. }
 }
+
+test locate {
+  "take.wav", "job.json"           => "take.wav"
+  "take.wav", "/job.json"          => "/take.wav"
+  "./take.wav", "a//b/../job.json" => "a//b/.././take.wav"
+  "/take.wav", "ep2/job.json"      => "/take.wav"
+  "ads/store://a", "ep2/job.json"  => "ads/store://a"
+  "store:/a", "ep2/job.json"       => "ep2/store:/a"
+  "take.wav", "/dev/stdin"         => "take.wav"
+  "take.wav", "/dev/fd/63"         => "take.wav"
+  "take.wav", "/devel/job.json"    => "/devel/take.wav"
+  "take.wav", "/home/dev/job.json" => "/home/dev/take.wav"
+}

@@ -119,15 +119,21 @@ fn run(options: Options) -> u8 {
   claim if result == 0 { print returned _ and Folder.remove never called }
   claim after Folder.create_in(_) returned made { result == 0 or Folder.remove(made) called }
 
-  // What's mastered is the job that was read, with the target and the limit that were given.
+  // What's mastered is the job that was read, with its names located from where it was read, and
+  // with the target and the limit that were given.
   claim before mastering.master(edits, settings, _) {
-    (any job.parse(_) returned parsed { parsed == edits })
+    (any job.parse(_) returned parsed { edits == parsed.located_at(options.job_file.text()) })
       and settings.goal.peak_limit == options.peak_limit
       and settings.goal.loudness == options.loudness
   }
 
   source = io.read(options.job_file.path()) catch e { return complain(2, "{e}") }
-  edits = job.parse(source) catch e { return complain(2, "{options.job_file.text()}: {e}") }
+  job_path = options.job_file.text()
+  written = job.parse(source) catch e { return complain(2, "{job_path}: {e}") }
+  edits = written.located_at(job_path) catch job.FolderNotUtf8(_) {
+    return complain(2, "{job_path}: its folder's name isn't UTF-8, so a helper can't be given it")
+  }
+
   output = Folder.create_in(options.out.setting()) catch e { return complain(2, "{e}") }
   exit_code = master_and_print(edits, options, output)
 

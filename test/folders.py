@@ -67,3 +67,15 @@ for folder in FOLDERS:
 # Through a link, ".." is the folder above where it leads, so tidying the name would change the file.
 os.symlink(SHOW, "dev/latest")
 expect_own_files("dev/latest/job.json", TOP)
+
+# A request can't hold a folder whose name isn't UTF-8, and no other folder's files will do.
+os.symlink(SHOW, b"bad\xff")
+ran = master(b"bad\xff/job.json", TOP)
+assert (ran.returncode, ran.stdout) == (2, "") and "isn't UTF-8" in ran.stderr, ran
+
+# It doesn't matter if those bytes are in no name that's sent.
+os.symlink("job.json", os.fsencode(SHOW) + b"/job\xff.json")
+expect_own_files(os.fsencode(SHOW) + b"/job\xff.json", TOP)
+with open(os.path.join(SHOW, "absolute.json"), "w") as file:
+    json.dump({"sample_rate": 1, "recording": {"file": TOP + "/take.wav", "samples": 5}}, file)
+assert master(b"bad\xff/absolute.json", TOP).returncode == 0
