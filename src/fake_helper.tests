@@ -26,7 +26,8 @@ pub Written is Json
 // This sample peaks at -3 dB, and every other at -10 dB.
 const loudest = Sample { file: "take.wav", index: 37 }
 
-// To the helper "meter", the recording is at -30 LUFS and an insert is at -10. The others read -20
+// To the helper "meter", the recording is at -30 LUFS and an insert is at -10. The helper
+// "scripted" looks up its answer in answers.json, by the piece's first sample. The others read -20
 // everywhere.
 pub fn loudness_of(samples: [Sample]) -> F64 {
   inserted = F64(samples.count(sample => sample.file != "take.wav"))
@@ -59,6 +60,12 @@ fn answer(name: Str) -> u8 {
   if tasks.sleep(if hangs { 1000h } else { time }) is not :woke { return 1 }
 
   (some(file), some(gain)) = (output, request.gain_db) else {
+    if name == "scripted" {
+      answers = json.decode<Map<Text, json.RawJson>>(io.read("answers.json"))
+      Console.print((answers.get("{kept[0].index}") else return 4).text())
+      return 0
+    }
+
     loudness = if name == "meter" { loudness_of(kept) } else { -20.0 }
     Console.print(`{"loudness":` + "{loudness}" + `,"peak":` + "{peak_of(kept)}}")
     return 0
