@@ -5,7 +5,7 @@ import json { Json }
 import system
 import tasks
 import ./loudness { Decibels }
-import ./model { Sample }
+import ./model { Readings, Sample }
 
 data Clip is Json { file: Text, start: Int, end: Int }
 
@@ -26,17 +26,40 @@ pub Written is Json
 // This sample peaks at -3 dB, and every other at -10 dB.
 const loudest = Sample { file: "take.wav", index: 37 }
 
-// To the helper "meter", the recording is at -30 LUFS and an insert is at -10. The helper
-// "scripted" looks up its answer in answers.json, by the piece's first sample. The others read -20
-// everywhere.
-pub fn loudness_of(samples: [Sample]) -> F64 {
+// To the helper "meter", the recording is at -30 LUFS and an insert is at -10.
+fn loudness_of(samples: [Sample]) -> F64 {
   inserted = F64(samples.count(sample => sample.file != "take.wav"))
   total = F64(samples.size)
   10.0 * ((0.1 * inserted + 0.001 * (total - inserted)) / total).log10()
 }
 
+// To the helper "block-meter", each sample is a block, and each file repeats the given readings.
+pub fn blocks_of(samples: [Sample], readings: Readings) -> List<Int?> {
+  samples.map(sample => readings[sample.index % readings.size].map(level => Int(level)))
+}
+
 pub fn peak_of(samples: [Sample]) -> Decibels {
   if samples.has(loudest) { -3 } else { -10 }
+}
+
+data Measurement is Json { loudness: F64, peak: Decibels, blocks: List<Int?>? }
+
+fn measurement_of(kept: [Sample], name: Str) -> Text {
+  // This helper looks up its answer by the piece's first sample.
+  if name == "scripted" {
+    answers = json.decode<Map<Text, json.RawJson>>(io.read("answers.json"))
+    return (answers.get("{kept[0].index}") else panic("the piece has an answer")).text()
+  }
+
+  json.encode(Measurement {
+    loudness: if name == "meter" { loudness_of(kept) } else { -20.0 },
+    peak: peak_of(kept),
+    blocks: if name == "block-meter" {
+      blocks_of(kept, json.decode<Readings>(io.read("readings.json")))
+    } else {
+      none
+    },
+  })
 }
 
 pub fn run(name: Str) -> u8 {
@@ -60,14 +83,7 @@ fn answer(name: Str) -> u8 {
   if tasks.sleep(if hangs { 1000h } else { time }) is not :woke { return 1 }
 
   (some(file), some(gain)) = (output, request.gain_db) else {
-    if name == "scripted" {
-      answers = json.decode<Map<Text, json.RawJson>>(io.read("answers.json"))
-      Console.print((answers.get("{kept[0].index}") else return 4).text())
-      return 0
-    }
-
-    loudness = if name == "meter" { loudness_of(kept) } else { -20.0 }
-    Console.print(`{"loudness":` + "{loudness}" + `,"peak":` + "{peak_of(kept)}}")
+    Console.print(measurement_of(kept, name))
     return 0
   }
 

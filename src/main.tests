@@ -157,12 +157,12 @@ test "an episode with nothing above -70 has no loudness" with scenarios {
 
 test "a block that has a level needs a peak" with scenarios {
   with_tool(() => {
-    expect master_measured_as(100, [`{"loudness":null,"peak":null,"blocks":[null,-20]}`])
-      == failure(
-        1,
-        "couldn't measure samples 0 to 100 of the episode: "
-          + "the answer has a block with a level, but its peak is null",
-      )
+    answer = `{"loudness":null,"peak":null,"blocks":[null,-20]}`
+    expect master_measured_as(100, [answer]) == failure(
+      1,
+      "couldn't measure samples 0 to 100 of the episode: "
+        + "the answer has a block with a level, but its peak is null",
+    )
   })
 }
 
@@ -187,13 +187,15 @@ test "the joined pieces, the chapters and the levels are the model's" (
   piece: model.Extent,
   overlap: model.Place,
   jobs: model.Extent,
+  readings: model.Readings,
 ) with scenarios {
   edits = sketch.job()
   expected = model.episode(edits)
   with_tool(() => {
     write_file("job.json", json.encode(edits))
+    write_file("readings.json", json.encode(readings))
     result = master_with(
-      "--helper meter --piece {3 * piece}s --overlap {overlap}s --jobs {jobs} --timeout 20s"
+      "--helper block-meter --piece {3 * piece}s --overlap {overlap}s --jobs {jobs} --timeout 20s"
     )
     expect result.exit_code == if expected.is_empty() { 2 } else { 0 }
     if expected.is_empty() { return }
@@ -201,12 +203,30 @@ test "the joined pieces, the chapters and the levels are the model's" (
     expect joined(report) == expected
     expect report.chapters.map(chapter => chapter.at)
       == edits.chapters.filter_map(mark => model.chapter_position(edits, mark.at)).sorted()
+    expect_levels_of(expected, readings, report)
+  })
+}
 
-    // Each piece's loudness is rounded by up to 0.005 dB, and so is their average.
-    overall = report.loudness else panic("every sample has a loudness")
-    expect (F64(overall) - fake_helper.loudness_of(expected)).abs() <= 0.01
-    peak = fake_helper.peak_of(expected)
-    expect report.peak == peak and report.gain_db == min(-16 - overall, -1 - peak)
+// The model takes the episode whole, and knows nothing of pieces or overlaps.
+fn expect_levels_of(episode: [Sample], readings: model.Readings, report: Report) {
+  blocks = fake_helper.blocks_of(episode, readings)
+  overall = model.meter(blocks.map(block => block.map(level => 100 * level)))
+  expect report.loudness.map(level => level.units) == overall
+
+  wanted = if overall is some(level) { -16 - Decibels.units(level) } else { 0 }
+  peak = fake_helper.peak_of(episode)
+  expect report.peak == peak and report.gain_db == min(wanted, -1 - peak)
+}
+
+test "the same blocks give the model's gain, however they're divided and whatever times out" (
+  readings: model.Readings,
+) with scenarios {
+  with_tool(() => {
+    write_file("readings.json", json.encode(readings))
+    for division in ["--piece 1h", "--piece 7s --overlap 3s", "--timeout 40s"] {
+      report = report_of(master_with("--helper block-meter {division}"))
+      expect_levels_of(sample_episode(), readings, report)
+    }
   })
 }
 

@@ -79,3 +79,21 @@ pub fn name_for_helper(job_path: Str, name: Str) -> Text {
   while not folder.is_empty() and not folder.ends_with("/") { _ = folder.pop() }
   folder + name
 }
+
+// How loud one sample is, in LUFS. The range reaches past both of a meter's gates.
+pub type Reading = Int where -80 <= it <= -5
+pub type Readings = List<Reading?> where 1 <= it.size <= 12
+
+// What a meter says of levels that are all equally long. They're counted in hundredths of a dB.
+pub fn meter(levels: [Int?]) -> Int? {
+  audible = levels.filter_map(level => level).filter(level => level > -7000)
+  if audible.is_empty() { return none }
+  first = average_power(audible)
+  average_power(audible.filter(level => first - level < 1000))
+}
+
+fn average_power(levels: [Int]) -> Int {
+  var total = 0.0
+  for level in levels { total += F64(10).pow(F64(level) / 1000.0) }
+  (1000.0 * (total / F64(levels.size)).log10()).round().to_int() else panic("it's finite")
+}
