@@ -1,20 +1,19 @@
 # Notes
 
 ## Open questions
-- **Is the overall loudness close enough?** It's the pieces' power, averaged by length, without
-  those that have no loudness. A LUFS meter also leaves out quiet pauses, so an episode with long
-  ones comes out too loud: by 0.8 dB if a sixth of it is room tone, and by 3 dB if half is. The gain
-  then also depends on `--piece` and on what timed out. The peak limit still holds. An exact figure
-  would need helpers to report every block.
 - **Should a job in a real folder below /dev/, such as /dev/shm/ep2, master the files beside it?**
   Rule 7 would have it so, but the ticket excepts every JOB that begins with `/dev/`, and that's
   followed. So its names start from the working folder, with no warning. The other way round, a job
   that's piped in as /proc/self/fd/N, as by zsh's `<(…)`, has its files looked for there, and fails.
+- **Should an answer with blocks be allowed more than 1 MiB?** That limit stays. At 400 ms a block,
+  it's about 16 hours in one piece if levels have two places, and 5 if they have all their digits.
+  A longer answer fails the run, and its piece isn't subdivided.
 
 ## Rules that must always hold
 1. After the overlaps are trimmed, every sample that I kept is in my episode exactly once and in
    order, and nothing that I cut is, however the pieces were subdivided.
-2. The volume adjustment never pushes the highest measured peak past my limit.
+2. The volume adjustment never pushes the highest measured peak past my limit, even one in a piece
+   that the loudness leaves out.
 3. A chapter mark inside a cut moves to the next kept sample, and any other stays on its own.
 4. No piece is processed until the whole episode has been measured, and every piece gets the same
    adjustment.
@@ -22,6 +21,8 @@
 6. A run that fails or is stopped leaves no helper running, and no run harms another's pieces.
 7. A job whose names are relative masters the files beside it, whichever folder I run it from. A JOB
    that begins with `/dev/` counts as piped in, and has no folder.
+8. The same blocks, if all are equally long, give the same gain however the episode was divided and
+   whatever timed out.
 
 ## Other rules
 - Cuts may overlap, and so may silences. One that's empty, or anything that's past the end of the

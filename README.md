@@ -59,6 +59,20 @@ from before the gain.
 It exits with 1 if the work failed, 2 for a wrong job or option, and 3 if the output was lost. A run
 that fails or is interrupted removes its pieces.
 
+## The episode's loudness
+Pauses are left out, as a meter leaves them out:
+
+1. A piece's length, without its overlap, is shared equally among its blocks, null ones included.
+   Its own `loudness` isn't used. But a piece whose `blocks` is missing, null or empty is one block,
+   at its `loudness`.
+2. Blocks that are null, or at -70 or below, are left out. If none is left, there's no loudness.
+3. The power of the rest is averaged by length, and that level is rounded to two places. Blocks that
+   are 10 dB or more below it are left out.
+4. The same average of those that remain, rounded, is the report's `loudness`.
+
+Without blocks, the figure is only an estimate, which depends on how the episode was divided, and so
+on `--piece` and on what timed out. The peak limit holds either way.
+
 ## Writing a helper
 A helper is run as `HELPER measure` or `HELPER process`. It reads one JSON request from standard
 input, prints one JSON answer and exits with 0. Any process that it starts has to end within 5
@@ -70,8 +84,12 @@ can open each `file` from there.
 
 | Task | What to do | Answer |
 |-|-|-|
-| `measure` | Measure what's between the trims. The overlap can warm up a filter. | `{"loudness": -19.2, "peak": -3.1}`, in LUFS and dBFS. Either is null if it's silent, but a loudness needs a peak. |
+| `measure` | Measure what's between the trims. The overlap can warm up a filter. | `{"loudness": -19.2, "peak": -3.1, "blocks": [-18.4, -20.2, null]}`, in LUFS and dBFS. A level is null if it's silent, but a loudness or a block that has a level needs a peak. |
 | `process` | Apply the request's `gain_db` to the whole piece, overlap included, and write it to the file `output`. | `{"samples": 256000}`, the number written |
+
+`loudness` and `peak` are required. `blocks` is optional, and lists the loudness of each short
+stretch between the trims, such as every 400 ms. Make them equally long. The whole answer has to fit
+in 1 MiB, so print two decimal places, which are all that's used.
 
 Syncing a piece to disk is the helper's job. Sync the file and its folder before you answer, or a
 power cut just after a run can leave a joining list whose pieces are incomplete.

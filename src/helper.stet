@@ -36,7 +36,7 @@ data Request is Json {
 data RequestedClip is Json { file: Text, start: Size, end: Size }
 
 // Null means silence. A level that's missing doesn't, or `{}` would switch off the peak limit.
-data MeasureAnswer is Json { loudness: F64??, peak: F64?? }
+data MeasureAnswer is Json { loudness: F64??, peak: F64??, blocks: List<F64?>? }
 
 data ProcessAnswer is Json { samples: Int }
 
@@ -157,14 +157,27 @@ fn describe_end(status: exec.ExitStatus) -> Text {
 }
 
 fn read_measurement(answer: [u8]) -> Measurement {
-  MeasureAnswer { loudness: some(average), peak: some(peak) } = decode<MeasureAnswer>(answer)
+  MeasureAnswer {
+    loudness: some(average),
+    peak: some(peak),
+    blocks: answered,
+  } = decode<MeasureAnswer>(answer)
     else fail BadAnswer { reason: "the answer needs both a loudness and a peak" }
   if average is not none and peak is none {
     fail BadAnswer { reason: "the answer has a loudness, but its peak is null" }
   }
 
+  // The loudness has to be a level, even if there are blocks to use in its place.
+  whole = read_level(average, :half_even)
+  var blocks = (answered else []).map(block => read_level(block, :half_even))
+  if blocks.any(block => block is not none) and peak is none {
+    fail BadAnswer { reason: "the answer has a block with a level, but its peak is null" }
+  }
+
+  if blocks.is_empty() { blocks.push(whole) }
+
   // A peak is rounded up, so that the exact one can't end up past the limit either.
-  Measurement { loudness: read_level(average, :half_even), peak: read_level(peak, :ceiling) }
+  Measurement { blocks, peak: read_level(peak, :ceiling) }
 }
 
 fn read_level(answered: F64?, rounding: Round) -> Level? {

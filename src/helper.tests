@@ -38,15 +38,37 @@ fn why_measuring_fails() -> Text {
 
 test "a piece is measured, and its peak is rounded up" {
   answer_with(`{"loudness":-19.236,"peak":-3.309,"range":4}`)
-  expect leveler().measure(piece()) == :done(Measurement { loudness: -19.24, peak: -3.3 })
+  expect leveler().measure(piece()) == :done(Measurement { blocks: [-19.24], peak: -3.3 })
   expect Exec.calls == [["leveler", "measure"]] and Exec.stdin_of(0) == piece_as_json + "}\n"
 }
 
 test "null means silence" {
   answer_with(`{"loudness":null,"peak":null}`)
-  expect leveler().measure(piece()) == :done(Measurement { loudness: none, peak: none })
+  expect leveler().measure(piece()) == :done(Measurement { blocks: [none], peak: none })
   answer_with(`{"loudness":null,"peak":-80}`)
-  expect leveler().measure(piece()) == :done(Measurement { loudness: none, peak: -80 })
+  expect leveler().measure(piece()) == :done(Measurement { blocks: [none], peak: -80 })
+}
+
+test "blocks are rounded as a loudness is, and are used in its place" {
+  average = each("-5", "null")
+  answer_with(
+    `{"peak":-3,"blocks":[-19.236,null,-20.125,-1000.004,1000],"loudness":` + "{average}}"
+  )
+  expect leveler().measure(piece())
+    == :done(Measurement { blocks: [-19.24, none, -20.12, -1000, 1000], peak: -3 })
+}
+
+test "blocks that are all null are silence, whatever the loudness, and need no peak" {
+  answer_with(`{"loudness":-20,"peak":-3,"blocks":[null]}`)
+  expect leveler().measure(piece()) == :done(Measurement { blocks: [none], peak: -3 })
+  answer_with(`{"loudness":null,"peak":null,"blocks":[null,null]}`)
+  expect leveler().measure(piece()) == :done(Measurement { blocks: [none, none], peak: none })
+}
+
+test "a piece without blocks is one block, at its loudness" {
+  blocks = each("", `,"blocks":null`, `,"blocks":[]`)
+  answer_with(`{"loudness":-20,"peak":-3` + "{blocks}}")
+  expect leveler().measure(piece()) == :done(Measurement { blocks: [-20], peak: -3 })
 }
 
 test "a measurement that can't be trusted is refused" {
@@ -59,6 +81,17 @@ test "a measurement that can't be trusted is refused" {
     (`{"loudness":-20,"peak":null}`, "its peak is null"),
     (`{"loudness":-20,"peak":1e30}`, "isn't from -1000 to 1000"),
     (`{"loudness":-1001,"peak":0}`, "isn't from -1000 to 1000"),
+    (`{"peak":0,"blocks":[-20]}`, "needs both"),
+    (`{"loudness":-20,"blocks":[-20]}`, "needs both"),
+    (`{"loudness":-20,"peak":null,"blocks":[null]}`, "its peak is null"),
+    (`{"loudness":null,"peak":null,"blocks":[-90]}`, "its peak is null"),
+    (`{"loudness":-1001,"peak":0,"blocks":[-20]}`, "isn't from -1000 to 1000"),
+    (`{"loudness":-20,"peak":0,"blocks":[-20,-1000.01]}`, "isn't from -1000 to 1000"),
+    (`{"loudness":-20,"peak":0,"blocks":[1e30]}`, "isn't from -1000 to 1000"),
+    (`{"loudness":-20,"peak":0,"blocks":-20}`, "can't be read"),
+    (`{"loudness":-20,"peak":0,"blocks":["-20"]}`, "can't be read"),
+    (`{"loudness":-20,"peak":0,"blocks":[[-20]]}`, "can't be read"),
+    (`{"loudness":-20,"peak":0,"blocks":[-20],"blocks":[]}`, "can't be read"),
   )
   answer_with(answer)
   expect why_measuring_fails().contains(reason)
@@ -88,7 +121,7 @@ test "a piece is processed, and has to have the length that was ordered" {
 test "an answer may have 1 MiB, and no more" {
   answer = `{"loudness":-20,"peak":-3}`
   answer_with(answer.pad_end(1_048_576))
-  expect leveler().measure(piece()) == :done(Measurement { loudness: -20, peak: -3 })
+  expect leveler().measure(piece()) == :done(Measurement { blocks: [-20], peak: -3 })
   answer_with(answer.pad_end(1_048_577))
   expect why_measuring_fails() == "the helper printed more than 1 MiB"
 }

@@ -6,19 +6,33 @@ pub type Decibels = Decimal(2)
 // A loudness or a peak, relative to full scale. The range holds any audio of 32-bit floats.
 pub type Level = Decibels where -1000 <= it <= 1000
 
-// A piece has no loudness if it's too quiet to measure, and no peak if every sample is zero.
-pub data Measurement { loudness: Level?, peak: Level? }
+// The blocks share a piece's length equally. Each is a loudness, or none for silence. A piece has
+// no peak if every sample is zero.
+pub data Measurement { blocks: List<Level?>, peak: Level? } where not blocks.is_empty()
 
 pub data Measured { samples: Length, levels: Measurement }
 
 pub data Goal { loudness: Level, peak_limit: Level }
 
-// `overall` describes the episode before the adjustment.
-pub data Adjustment { overall: Measurement, gain: Decibels, is_limited_by_peak: Bool }
+// The whole episode's levels, before the adjustment.
+pub data Overall { loudness: Level?, peak: Level? }
+
+pub data Adjustment { overall: Overall, gain: Decibels, is_limited_by_peak: Bool }
+
+// A meter leaves out the blocks that are at or below the first of these, in LUFS, and then those
+// that are at least the second below the average of the rest, in dB.
+const absolute_gate: Decibels = -70
+const relative_gate: Decibels = 10
 
 pub spec fn is_safe(gain: Decibels, pieces: [Measured], peak_limit: Level) -> Bool {
   every piece in pieces {
     if piece.levels.peak is some(peak) { peak + gain <= peak_limit }
+  }
+}
+
+spec fn has_block_above(pieces: [Measured], gate: Decibels) -> Bool {
+  any piece in pieces {
+    any block in piece.levels.blocks { block is some(level) and level > gate }
   }
 }
 
@@ -34,6 +48,9 @@ pub fn choose(pieces: [Measured], goal: Goal) -> Adjustment {
           piece => piece.levels.peak is some(peak) and peak + result.gain == goal.peak_limit
         ))
   }
+
+  // The episode has a loudness if, and only if, some block is above -70 LUFS.
+  claim (result.overall.loudness is not none) == has_block_above(pieces, -70)
 
   // An episode that's too quiet to measure is never turned up, and is only turned down for a peak.
   claim if result.overall.loudness is none {
@@ -55,7 +72,7 @@ pub fn choose(pieces: [Measured], goal: Goal) -> Adjustment {
     result.is_limited_by_peak == (loudness + result.gain != goal.loudness)
   }
 
-  overall = Measurement { loudness: overall_loudness(pieces), peak: highest_peak(pieces) }
+  overall = Overall { loudness: overall_loudness(pieces), peak: highest_peak(pieces) }
   wanted: Decibels = if overall.loudness is some(loudness) { goal.loudness - loudness } else { 0 }
   if overall.peak is some(peak) and peak + wanted > goal.peak_limit {
     return Adjustment { overall, gain: goal.peak_limit - peak, is_limited_by_peak: true }
@@ -68,17 +85,31 @@ fn highest_peak(pieces: [Measured]) -> Level? {
   pieces.filter_map(piece => piece.levels.peak).max()
 }
 
-// Averages the pieces' power, and not their decibels, weighting each by its length. Those with no
-// loudness are left out, as a loudness meter leaves out silence.
 fn overall_loudness(pieces: [Measured]) -> Level? {
-  var energy = 0.0, samples = 0.0
+  audible = try average_above(pieces, absolute_gate)
+  average_above(pieces, max(absolute_gate, audible - relative_gate))
+    else panic("the loudest block isn't below the average")
+}
+
+// Averages the power, and not the decibels, of the blocks above `gate`, weighting each by its
+// length. They're added one at a time, with no subtotal for a piece, so that the division into
+// pieces can't change how the sums are rounded.
+fn average_above(pieces: [Measured], gate: Decibels) -> Level? {
+  claim (result is not none) == has_block_above(pieces, gate)
+
+  var energy = 0.0, samples = 0.0, has_any = false
   for piece in pieces {
-    loudness = piece.levels.loudness else continue
-    energy += F64(piece.samples) * F64(10).pow(F64(loudness) / 10.0)
-    samples += F64(piece.samples)
+    length = F64(piece.samples) / F64(piece.levels.blocks.size)
+    for block in piece.levels.blocks {
+      if block is some(level) and level > gate {
+        energy += length * F64(10).pow(F64(level) / 10.0)
+        samples += length
+        has_any = true
+      }
+    }
   }
 
-  if samples == 0.0 { return none }
+  if not has_any { return none }
   to_level(10.0 * (energy / samples).log10(), :half_even)
     else panic("an average of levels is a level")
 }

@@ -187,7 +187,7 @@ spec fn has_every_answer(measured: [Finished<Measurement>]) -> Bool {
 }
 
 fn levels_of(measured: [Finished<Measurement>]) -> List<Measured> {
-  // No piece's peak is overlooked, and each piece's loudness counts for its own length.
+  // No piece's peak is overlooked, and each piece's blocks share its own length.
   claim result.size == measured.size and every i, each in measured {
     result[i].levels == each.outcome and result[i].samples == each.span.end - each.span.start
   }
