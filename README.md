@@ -76,7 +76,8 @@ on `--piece` and on what timed out. The peak limit holds either way.
 ## Writing a helper
 A helper is run as `HELPER measure` or `HELPER process`. It reads one JSON request from standard
 input, prints one JSON answer and exits with 0. Any process that it starts has to end within 5
-seconds after that. example/helper.py is one for 16-bit mono WAV files.
+seconds after that. example/helper.py is one for 16-bit mono WAV files, and gives blocks of
+about 400 ms.
 
 A request has `sample_rate`, `clips`, `samples`, `trim_start` and `trim_end`. The piece is its clips
 played in order, each with a `file`, a `start` and an `end`. A helper runs in the working folder, and

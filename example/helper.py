@@ -8,6 +8,7 @@ import sys
 import wave
 
 FULL_SCALE = 32768
+BLOCK_SECONDS = 0.4
 
 
 def read_piece(request):
@@ -28,10 +29,26 @@ def decibels(amplitude):
     return 20 * math.log10(amplitude / FULL_SCALE) if amplitude > 0 else None
 
 
+def loudness(samples):
+    level = decibels(math.sqrt(sum(sample * sample for sample in samples) / len(samples)))
+    return None if level is None else round(level, 2)
+
+
+def split_into_blocks(samples, sample_rate):
+    """Each block counts for an equal share of the piece, so there's no short one at the end."""
+    usual = max(1, BLOCK_SECONDS * sample_rate)
+    count = max(1, round(len(samples) / usual))
+    for i in range(count):
+        yield samples[i * len(samples) // count : (i + 1) * len(samples) // count]
+
+
 def measure(request, samples):
     kept = samples[request["trim_start"] : len(samples) - request["trim_end"]]
-    average = math.sqrt(sum(sample * sample for sample in kept) / len(kept))
-    return {"loudness": decibels(average), "peak": decibels(max(map(abs, kept)))}
+    return {
+        "loudness": loudness(kept),
+        "peak": decibels(max(map(abs, kept))),
+        "blocks": [loudness(block) for block in split_into_blocks(kept, request["sample_rate"])],
+    }
 
 
 def sync(path):
@@ -53,4 +70,4 @@ def process(request, samples):
 
 task = {"measure": measure, "process": process}[sys.argv[1]]
 request = json.load(sys.stdin)
-print(json.dumps(task(request, read_piece(request))))
+print(json.dumps(task(request, read_piece(request)), separators=(",", ":")))

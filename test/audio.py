@@ -11,9 +11,9 @@ RATE = 1000
 HELPER = os.path.join(os.path.dirname(os.path.abspath(__file__)), "..", "example", "helper.py")
 
 
-def write_wav(name, samples):
+def write_wav(name, samples, rate=RATE):
     with wave.open(name, "wb") as file:
-        file.setparams((1, 2, RATE, 0, "NONE", ""))
+        file.setparams((1, 2, rate, 0, "NONE", ""))
         file.writeframes(array.array("h", samples).tobytes())
 
 
@@ -68,3 +68,30 @@ edited = take[:5000] + take[9000:15_000] + ad + take[15_000:]
 assert joined == [int(sample * 10 ** (5.02 / 20)) for sample in edited]
 assert max(map(abs, joined)) <= 32768 * 10 ** (-1 / 20)
 assert [chapter["time"] for chapter in report["chapters"]] == ["00:00:05.000", "00:00:18.500"]
+
+# Talk at -20 dB has pauses of room tone at -58 and of silence, in every piece and between them.
+talk, room_tone, silence = [3277, -3277] * 1000, [41, -41] * 1000, [0] * 2000
+take = (talk + room_tone + talk + silence + room_tone) * 3
+os.mkdir("ep2")
+write_wav("ep2/take.wav", take)
+with open("ep2/job.json", "w") as file:
+    json.dump({"sample_rate": RATE, "recording": {"file": "take.wav", "samples": len(take)}}, file)
+
+for length in ["2s", "6s", "1h"]:
+    command = [os.environ["PROGRAM"], "ep2/job.json", "--helper", HELPER, "--out", "pieces"]
+    ran = subprocess.run([*command, "--piece", length], check=True, stdout=subprocess.PIPE)
+    report = json.loads(ran.stdout)
+    assert (report["loudness"], report["gain_db"]) == (-20, 4), report
+
+
+def blocks_of(samples, rate):
+    """Has the helper measure that many samples of talk, between overlaps of silence."""
+    write_wav("part.wav", [0] * 500 + [3277] * samples + [0] * 500, rate)
+    clip = {"file": "part.wav", "start": 0, "end": samples + 1000}
+    request = {"sample_rate": rate, "clips": [clip], "trim_start": 500, "trim_end": 500}
+    answer = subprocess.check_output([HELPER, "measure"], input=json.dumps(request), text=True)
+    return json.loads(answer)["blocks"]
+
+
+for samples, rate, count in [(4000, 1000, 10), (4001, 1000, 10), (1, 1000, 1), (3, 1, 3)]:
+    assert blocks_of(samples, rate) == [-20] * count, (samples, rate)
