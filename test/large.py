@@ -23,11 +23,19 @@ with open("job.json", "w") as file:
         file,
     )
 
+
+# A piece of five minutes has 750 blocks. The limit of 1 MiB holds 149,000 of these.
+def answer_with(count):
+    blocks = [-58.25 if i % 2 else -20.01 for i in range(count)]
+    with open("answer", "w") as file:
+        json.dump({"loudness": -23, "peak": -9, "blocks": blocks}, file, separators=(",", ":"))
+
+
 # It touches no audio, and finds what it needs at the end of the request.
 with open("helper", "w") as file:
     file.write(r"""#!/bin/sh
 request=$(tail -c 300)
-if [ "$1" = measure ]; then echo '{"loudness":-20,"peak":-9}'; exit; fi
+if [ "$1" = measure ]; then cat answer; exit; fi
 output=${request##*'"output":"'}
 samples=${request##*'"samples":'}
 : > "${output%%\"*}"
@@ -36,13 +44,14 @@ echo "{\"samples\":${samples%%,*}}"
 os.chmod("helper", 0o755)
 
 # The second length makes a single piece, whose request is far more than a pipe holds.
-for length, pieces in [("5m", range(1150, 1250)), ("1000h", [1])]:
+for length, pieces, blocks in [("5m", range(1150, 1250), 750), ("1000h", [1], 149_000)]:
+    answer_with(blocks)
     options = f"job.json --helper ./helper --out pieces --piece {length}"
     printed = subprocess.run(
         [os.environ["PROGRAM"], *options.split()], check=True, stdout=subprocess.PIPE
     ).stdout
     report = json.loads(printed)
-    assert len(report["pieces"]) in pieces and report["gain_db"] == 4
+    assert len(report["pieces"]) in pieces and report["gain_db"] == 4.01
 
     position = 0
     for piece in report["pieces"]:
