@@ -80,8 +80,8 @@ seconds after that. example/helper.py is one for 16-bit mono WAV files, and give
 about 400 ms.
 
 A request has `sample_rate`, `clips`, `samples`, `trim_start` and `trim_end`. The piece is its clips
-played in order, each with a `file`, a `start` and an `end`. A helper runs in the working folder, and
-can open each `file` from there.
+played in order, each with a `file`, a `start` and an `end`. A helper runs in the working folder,
+and can open each `file` from there.
 
 | Task | What to do | Answer |
 |-|-|-|
@@ -99,6 +99,9 @@ power cut just after a run can leave a joining list whose pieces are incomplete.
 These hold for the report of any run that succeeds, whichever pieces time out and in whatever order
 they finish. That a run does succeed is only tested.
 
+- The job that's mastered is the one that was read. The rule for file names is applied to the
+  recording and every insert, and nothing else changes. What that rule makes of a name is only
+  tested.
 - The timeline plays each sample that isn't cut exactly once and in order, and none that is. Each
   insert plays once, whole and at its place. The order of inserts at one place is only tested.
 - The joining list describes the very pieces that were ordered from the helper. Once they're
@@ -110,11 +113,13 @@ they finish. That a run does succeed is only tested.
 - No piece is processed until every sample is in a measured piece, and each measurement counts for
   the piece that it was made of, at that piece's length.
 - Every piece is ordered with the report's `gain_db`, which puts no peak that was read from a helper
-  past the limit. The report's `peak` is the highest of them.
+  past the limit, even in a piece that the loudness leaves out. The report's `peak` is the highest
+  of them.
 - The gain brings the report's `loudness` to the target, unless that would put a peak past the
   limit, and then it puts that peak at the limit and says `limited_by_peak`. An episode with no
-  loudness is only changed to bring a peak down to the limit. Averaging the pieces' loudness is only
-  tested.
+  loudness is only changed to bring a peak down to the limit.
+- The episode has a loudness if, and only if, some block is above -70. The figure itself, and that
+  equally long blocks give the same gain however they're divided, are only tested.
 - A chapter mark lands on the first kept sample at or after it, or is reported as dropped if there's
   none. Writing that position as a time, and the chapters' order, are only tested.
 
@@ -124,11 +129,12 @@ to remove any other. The exit codes, that the folder is a new one, and that it's
 afterward are only tested.
 
 ## What's only tested or checked
-The proofs stop at JSON. Reading the job and the helper's answers, rounding their levels, putting
-each clip's file name in a request, sending the requests and writing the report are tested. So are
-the options, the choice of silences, the limit on helpers, timeouts, signals and stopping the
-helpers. The tests compare whole runs with a model that works a sample at a time, inject faults,
-join real WAV files, and look for real processes left behind.
+The proofs stop at JSON. Reading the job and the helper's answers, rounding their levels, making one
+block of a piece that has none, putting each clip's file name in a request, sending the requests and
+writing the report are tested. So are the options, the choice of silences, the limit on helpers,
+timeouts, signals and stopping the helpers. The tests compare whole runs with a model that works a
+sample at a time, inject faults, join real WAV files, run one job from several folders, and look for
+real processes left behind.
 
 A proof can't follow the queues between the workers and the schedule. So every run checks that the
 pieces which the workers finished are exactly those in the schedule, and would panic if they
