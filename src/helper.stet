@@ -157,11 +157,8 @@ fn describe_end(status: exec.ExitStatus) -> Text {
 }
 
 fn read_measurement(answer: [u8]) -> Measurement {
-  MeasureAnswer {
-    loudness: some(average),
-    peak: some(peak),
-    blocks: answered,
-  } = decode<MeasureAnswer>(answer)
+  answered = decode<MeasureAnswer>(answer)
+  (some(average), some(peak)) = (answered.loudness, answered.peak)
     else fail BadAnswer { reason: "the answer needs both a loudness and a peak" }
   if average is not none and peak is none {
     fail BadAnswer { reason: "the answer has a loudness, but its peak is null" }
@@ -169,7 +166,7 @@ fn read_measurement(answer: [u8]) -> Measurement {
 
   // The loudness has to be a level, even if there are blocks to use in its place.
   whole = read_level(average, :half_even)
-  var blocks = (answered else []).map(block => read_level(block, :half_even))
+  var blocks = (answered.blocks else []).map(block => read_level(block, :half_even))
   if blocks.any(block => block is not none) and peak is none {
     fail BadAnswer { reason: "the answer has a block with a level, but its peak is null" }
   }
