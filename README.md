@@ -28,8 +28,8 @@ lists are optional and may be in any order. An insert plays just before the samp
 File names start from the job's folder. The helper gets JOB as you typed it, up to its last `/`,
 followed by the name. Nothing is tidied or looked up, so `../intro.wav` in ep2/job.json becomes
 `ep2/../intro.wav`. A name is passed on as it is if it begins with `/` or contains `://`, or if JOB
-has no `/` or begins with `/dev/`, as a job that's piped in does. `--helper` and `--out` start from
-the working folder.
+has no `/` or is piped in, which means that it's `/dev/stdin` or begins with `/dev/fd/` or
+`/proc/self/fd/`. `--helper` and `--out` start from the working folder.
 
     tmp/main job.json --helper example/helper.py --out pieces --piece 30s > episode.json
 

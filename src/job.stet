@@ -61,10 +61,15 @@ pub fn Job.located_at(self, path: Str) -> Job {
 
 // Nothing is tidied, since `ep2/..` isn't the working folder if ep2 is a link.
 fn locate(name: FileName, job_path: Str) -> FileName {
-  is_piped = job_path.starts_with("/dev/")
-  if name.starts_with("/") or name.contains("://") or is_piped { return name }
+  if name.starts_with("/") or name.contains("://") or is_piped(job_path) { return name }
 
   (folder, some(_)) = job_path.cut_last('/') else return name
   if system.raw_name_bytes(folder) != folder.bytes { fail FolderNotUtf8 {} }
   "{folder}/{name}"
+}
+
+fn is_piped(job_path: Str) -> Bool {
+  job_path == "/dev/stdin"
+    or job_path.starts_with("/dev/fd/")
+    or job_path.starts_with("/proc/self/fd/")
 }

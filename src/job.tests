@@ -46,14 +46,20 @@ test "a misspelled or repeated list is refused" {
 }
 
 test locate {
-  "take.wav", "job.json"           => "take.wav"
-  "take.wav", "/job.json"          => "/take.wav"
-  "./take.wav", "a//b/../job.json" => "a//b/.././take.wav"
-  "/take.wav", "ep2/job.json"      => "/take.wav"
-  "ads/store://a", "ep2/job.json"  => "ads/store://a"
-  "store:/a", "ep2/job.json"       => "ep2/store:/a"
-  "take.wav", "/dev/stdin"         => "take.wav"
-  "take.wav", "/dev/fd/63"         => "take.wav"
-  "take.wav", "/devel/job.json"    => "/devel/take.wav"
-  "take.wav", "/home/dev/job.json" => "/home/dev/take.wav"
+  "take.wav", "job.json"              => "take.wav"
+  "take.wav", "/job.json"             => "/take.wav"
+  "./take.wav", "a//b/../job.json"    => "a//b/.././take.wav"
+  "/take.wav", "ep2/job.json"         => "/take.wav"
+  "ads/store://a", "ep2/job.json"     => "ads/store://a"
+  "store:/a", "ep2/job.json"          => "ep2/store:/a"
+  "take.wav", "/dev/stdin"            => "take.wav"
+  "take.wav", "/dev/fd/63"            => "take.wav"
+  "take.wav", "/proc/self/fd/11"      => "take.wav"
+  "take.wav", "/dev/shm/ep2/job.json" => "/dev/shm/ep2/take.wav"
+  "take.wav", "/dev/stdin.json"       => "/dev/take.wav"
+  "take.wav", "/dev/fd2/job.json"     => "/dev/fd2/take.wav"
+  "take.wav", "/proc/self/fdinfo/0"   => "/proc/self/fdinfo/take.wav"
+  "take.wav", "/proc/7/fd/0"          => "/proc/7/fd/take.wav"
+  "take.wav", "/devel/job.json"       => "/devel/take.wav"
+  "take.wav", "/home/dev/job.json"    => "/home/dev/take.wav"
 }

@@ -73,7 +73,8 @@ pub fn is_silent(edits: Job, sample: Sample) -> Bool {
 
 // The name by which a helper is to know a file that's named in the job at `job_path`.
 pub fn name_for_helper(job_path: Str, name: Str) -> Text {
-  if name.starts_with("/") or name.contains("://") or job_path.starts_with("/dev/") { return name }
+  if name.starts_with("/") or name.contains("://") or job_path == "/dev/stdin" { return name }
+  if ["/dev/fd/", "/proc/self/fd/"].any(pipes => job_path.starts_with(pipes)) { return name }
 
   var folder: Text = job_path
   while not folder.is_empty() and not folder.ends_with("/") { _ = folder.pop() }

@@ -48,10 +48,12 @@ printf '#!/bin/sh\ncat >&2\nexit 1\n' > tells
 chmod +x tells
 
 # A job that's piped in has no folder, so its names are passed on as they are.
-echo '{"sample_rate":10,"recording":{"file":"take.wav","samples":50},
-  "inserts":[{"at":0,"file":"../intro.wav","samples":5}]}' |
-  expect_exit 1 "$PROGRAM" /dev/stdin --helper ./tells --out pieces
-expect_text err '[{"file":"../intro.wav","start":0,"end":5},{"file":"take.wav",'
+for pipe in /dev/stdin /dev/fd/0 /proc/self/fd/0; do
+  echo '{"sample_rate":10,"recording":{"file":"take.wav","samples":50},
+    "inserts":[{"at":0,"file":"../intro.wav","samples":5}]}' |
+    expect_exit 1 "$PROGRAM" $pipe --helper ./tells --out pieces
+  expect_text err '[{"file":"../intro.wav","start":0,"end":5},{"file":"take.wav",'
+done
 
 # A helper that prints without end is stopped.
 expect_exit 1 "$PROGRAM" job.json --helper yes --out pieces
