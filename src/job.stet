@@ -2,6 +2,7 @@
 // samples of the recording as it was before the edit.
 import json { Json }
 import system
+import ./loudness { Decibels, Level }
 import ./span { Span }
 
 pub type SampleRate = Int where 1 <= it <= 0xffff_ffff  // This is what a WAV header can hold.
@@ -11,8 +12,35 @@ pub type FileName = Text where not it.is_empty(), "can't be empty"
 // A file's name is only passed on to the helpers. This program never opens it.
 pub data Recording { file: FileName, samples: Length }
 
+// An insert is leveled with the talk, or gets its own gain, or is kept as it is.
+pub type Leveling = episode | own | keep
+
+// The loudness that an insert aims for in place of --loudness.
+pub data Target { loudness: Level }
+
+// It's read as that option is. A plain Level would also be read from a string.
+pub Target is StandIn {
+  fn stand_in(self) -> json.Number {
+    json.Number.of(@loudness.text()) else panic("a level is a number")
+  }
+
+  rejection = "must be from -1000 to 1000, with at most 2 decimal places"
+
+  fn from_stand_in(take number: json.Number) -> Target? {
+    Target { loudness: try Level.of(try Decibels.read(number.source)) }
+  }
+}
+
 // All of another file, which plays just before the recording's sample `at`.
-pub data Insert { at: Size, file: FileName, samples: Length }
+pub data Insert {
+  at: Size,
+  file: FileName,
+  samples: Length,
+  level: Leveling = :episode,
+  target: Target? = none,
+} where target is none or level is :own, `can only have a target if its level is "own"`
+
+pub Insert is Json { null_is_none = false }
 
 pub data Mark { at: Size, title: Text }
 

@@ -40,6 +40,41 @@ test "a list that doesn't fit the recording is refused" {
   expect refusal(job_with(lists)).contains(reason)
 }
 
+fn job_with_insert(fields: Str) -> Text {
+  job_with(`"inserts":[{"at":0,"file":"ad.wav","samples":7,` + fields + `}]`)
+}
+
+test "an insert may have a level, and a target if that's its own" {
+  ad = Insert { at: 0, file: "ad.wav", samples: 7, level: :episode }
+  (fields, expected) = each(
+    (`"level":"episode"`, ad),
+    (`"level":"own"`, Insert { ..ad, level: :own }),
+    (`"level":"keep"`, Insert { ..ad, level: :keep }),
+    (
+      `"level":"own","target":-20.5`,
+      Insert { ..ad, level: :own, target: Target { loudness: -20.5 } },
+    ),
+    (`"target":1e3,"level":"own"`, Insert { ..ad, level: :own, target: Target { loudness: 1000 } }),
+  )
+  expect parse(job_with_insert(fields)).inserts == [expected]
+}
+
+test "any other level is refused by name" {
+  level = each(`"loud"`, `"Keep"`, `""`, "null", "0")
+  expect refusal(job_with_insert(`"level":` + level)).contains("inserts[0].level")
+}
+
+test "a target that --loudness wouldn't take, or that isn't a number, is refused by name" {
+  target = each("-20.505", "1000.01", "-1001", "1e400", `"-20"`, "null")
+  expect refusal(job_with_insert(`"level":"own","target":` + target)).contains("inserts[0].target")
+}
+
+test "a target is refused unless the level is the insert's own" {
+  level = each("", `"level":"episode",`, `"level":"keep",`)
+  expect refusal(job_with_insert(level + `"target":-18`))
+    == `"inserts[0]": can only have a target if its level is "own"`
+}
+
 test "a misspelled or repeated list is refused" {
   expect refusal(job_with(`"cut":[]`)).contains("cut")
   expect parse(job_with(`"cuts":[{"start":1,"end":2}],"cuts":[]`)) fails json.Error { .. }

@@ -413,6 +413,17 @@ test "a job that's missing or wrong is refused" with scenarios {
   })
 }
 
+test "an insert that's kept can't have a target" with scenarios {
+  with_tool(() => {
+    write_file(
+      "job.json",
+      sample_job.replace(`"samples":5`, `"samples":5,"level":"keep","target":-18`),
+    )
+    expect master_with("--helper good")
+      == failure(2, `job.json: "inserts[0]": can only have a target if its level is "own"`)
+  })
+}
+
 test "an option that's out of range is refused" with scenarios {
   option = each(
     "--jobs 0",
