@@ -8,21 +8,23 @@ pub fn silences_in(episode: Timeline, edits: Job) -> List<Span> {
   span.merged(edits.silences, edits.recording.samples).flat_map(silence => episode.locate(silence))
 }
 
-// Divides `size` samples into spans of about `usual` each.
-pub fn divide(size: Length, usual: Length, silences: [Span]) -> List<Span> {
-  claim span.make_up(result, size)
-  claim every each in result { 2 * each.size() <= 3 * usual }
+// Divides each stretch of the episode into spans of about `usual` samples.
+pub fn divide(episode: Timeline, usual: Length, silences: [Span]) -> List<Span> {
+  proved require episode.size > 0
+  claim span.make_up(result, episode.size)
+  claim every each in result { 2 * each.size() <= 3 * usual and episode.is_unmixed(each) }
 
   var spans = List<Span>(), start: Size = 0
+  while start < episode.size {
+    stretch = episode.stretch_at(start)
 
-  // The last span may be half as long again, so that it's never a sliver.
-  while size - start > usual + usual / 2 {
-    end = seam_near(start + usual, usual / 4, silences)
+    // A stretch's last span may be half as long again, so that no sliver is left over.
+    is_last = stretch.end - start <= usual + usual / 2
+    end = if is_last { stretch.end } else { seam_near(start + usual, usual / 4, silences) }
     spans.push(Span { start, end })
     start = end
   }
 
-  spans.push(Span { start, end: size })
   spans
 }
 

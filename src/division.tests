@@ -1,7 +1,11 @@
-import ./model { Sketch }
+import ./job { Recording }
+import ./model { Extent, Sketch }
 
+// Where an episode that has nothing apart is divided.
 fn seams(size: Length, usual: Length, silences: [(Size, Size)]) -> List<Int> {
-  spans = divide(size, usual, silences.map(((start, end)) => Span { start, end }))
+  recording = Recording { file: "take.wav", samples: size }
+  episode = Timeline.of(Job { sample_rate: 1, recording }) catch _ { panic("nothing is cut") }
+  spans = divide(episode, usual, silences.map(((start, end)) => Span { start, end }))
   spans[1..].map(each => each.start)
 }
 
@@ -15,6 +19,22 @@ test seams {
   200, 100, [(90, 98), (110, 120)] => [94]
   200, 100, [(60, 75), (126, 140)] => [100]
   200, 100, [(0, 85)]              => [80]
+}
+
+test "each stretch is divided as a whole episode would be" (sketch: Sketch, usual: Extent) {
+  edits = sketch.job()
+  episode = Timeline.of(edits) catch :nothing_left { return }
+  silences = silences_in(episode, edits)
+  var ends = List<Int>()
+  for stretch in model.stretches(edits) {
+    own_silences = silences
+      .filter_map(silence => silence.shared_with(stretch))
+      .map(silence => (Size(silence.start - stretch.start), Size(silence.end - stretch.start)))
+    for seam in seams(stretch.size(), usual, own_silences) { ends.push(stretch.start + seam) }
+    ends.push(stretch.end)
+  }
+
+  expect divide(episode, usual, silences).map(each => Int(each.end)) == ends
 }
 
 test "the silences are found wherever the model plays them" (sketch: Sketch) {

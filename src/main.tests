@@ -203,8 +203,18 @@ test "the joined pieces, the chapters and the levels are the model's" (
     expect joined(report) == expected
     expect report.chapters.map(chapter => chapter.at)
       == edits.chapters.filter_map(mark => model.chapter_position(edits, mark.at)).sorted()
+    expect_overlaps_within(model.stretches(edits), overlap, report)
     expect_levels_of(expected, readings, report)
   })
+}
+
+fn expect_overlaps_within(stretches: [Span], overlap: Int, report: Report) {
+  for piece in report.pieces {
+    stretch = stretches.first_where(each => each.has(piece.at)) else panic("it's in the episode")
+    end = piece.at + piece.samples - piece.trim_start - piece.trim_end
+    expect piece.trim_start == min(overlap, piece.at - stretch.start)
+    expect piece.trim_end == min(overlap, stretch.end - end)
+  }
 }
 
 // The model takes the episode whole, and knows nothing of pieces or overlaps.

@@ -122,7 +122,7 @@ pub fn master(edits: Job, settings: Settings, output: Folder) -> Report {
     overlap: to_samples(settings.overlap, rate),
   }
 
-  spans = division.divide(episode.size, to_samples(settings.piece, rate), plan.policy.silences)
+  spans = division.divide(episode, to_samples(settings.piece, rate), plan.policy.silences)
   measured = plan.measure_all(spans)
   adjustment = loudness.choose(levels_of(measured), settings.goal)
 

@@ -1,6 +1,7 @@
 // A slow and obvious version of the spec, which works a sample at a time, and small jobs to try it
 // on. It calls nothing of the program's.
-import ./job { Insert, Job, Mark, Recording }
+import ./job { Insert, Job, Leveling, Mark, Recording, Target }
+import ./loudness { Decibels }
 import ./span { Span }
 
 pub data Sample { file: Text, index: Int }
@@ -11,7 +12,7 @@ pub type Extent = Int where 1 <= it <= 12
 
 pub data Sketch {
   cuts: List<(Place, Extent)>,
-  inserts: List<(Place, Extent)>,
+  inserts: List<(Place, Extent, Leveling, Reading?)>,
   marks: List<Place>,
   silences: List<(Place, Extent)>,
 } where cuts.size <= 6, inserts.size <= 5, marks.size <= 6, silences.size <= 6
@@ -26,7 +27,11 @@ fn spans_of(sketched: [(Place, Extent)]) -> List<Span> {
 
 pub fn Sketch.job(self) -> Job {
   var inserts = List<Insert>(), chapters = List<Mark>()
-  for i, (at, samples) in @inserts { inserts.push(Insert { at, file: "insert-{i}.wav", samples }) }
+  for i, (at, samples, level, aim) in @inserts {
+    target = if level is :own { aim.map(lufs => Target { loudness: Decibels(lufs) }) } else { none }
+    inserts.push(Insert { at, file: "insert-{i}.wav", samples, level, target })
+  }
+
   for i, at in @marks {
     if at < recorded_samples { chapters.push(Mark { at, title: "Chapter {i}" }) }
   }
@@ -65,6 +70,26 @@ pub fn episode(edits: Job) -> List<Sample> {
 // The position in the episode of the first sample of the recording that's kept, from `mark` on.
 pub fn chapter_position(edits: Job, mark: Int) -> Int? {
   episode(edits).find_where(sample => sample.file == edits.recording.file and sample.index >= mark)
+}
+
+// The insert that's apart which a sample is of, or none for the rest. In a sketch, each insert has
+// a file of its own.
+pub fn apart_with(edits: Job, sample: Sample) -> Insert? {
+  edits.inserts.first_where(insert => insert.file == sample.file and insert.level is :own | :keep)
+}
+
+pub fn stretches(edits: Job) -> List<Span> {
+  samples = episode(edits)
+  var found = List<Span>(), start: Size = 0
+  for end in 1..=samples.size {
+    if end == samples.size
+        or apart_with(edits, samples[end - 1]) != apart_with(edits, samples[end]) {
+      found.push(Span { start, end })
+      start = end
+    }
+  }
+
+  found
 }
 
 pub fn is_silent(edits: Job, sample: Sample) -> Bool {

@@ -12,26 +12,48 @@ pub spec fn Piece.trimmed(self) -> [Sample] {
   if @trim_start + @trim_end <= all.size { all[@trim_start..all.size - @trim_end] } else { [] }
 }
 
-// Whether it's as long as it says, and has just that part of the episode between its trims.
+// Whether it has any of that part of the episode, even in an overlap.
+pub spec fn Piece.reaches(self, part: Span) -> Bool {
+  @kept.start - @trim_start < part.end and part.start < @kept.end + @trim_end
+}
+
+// Whether any insert that's apart, and that it has some of, is all that it has.
+pub spec fn Piece.is_unmixed(self, episode: Timeline) -> Bool {
+  every each in episode.apart {
+    if @reaches(each.span) {
+      each.span.start <= @kept.start - @trim_start and @kept.end + @trim_end <= each.span.end
+    }
+  }
+}
+
+// Whether it's as long as it says, and has just that part of the episode between its trims, and in
+// its overlaps what's next to that in the same stretch.
 pub spec fn Piece.plays(self, episode: Timeline, part: Span) -> Bool {
   opaque
   @kept == part
+    and @is_unmixed(episode)
     and @samples == timeline.samples_of(@clips).size
     and @samples == @trim_start + (part.end - part.start) + @trim_end
-    and part.end <= episode.samples().size == episode.size
+    and @trim_start <= part.start
+    and part.end + @trim_end <= episode.samples().size == episode.size
+    and timeline.samples_of(@clips)
+      == episode.samples()[part.start - @trim_start..part.end + @trim_end]
     and @trimmed() == episode.samples()[part.start..part.end]
 }
 
 pub fn Piece.of(episode: Timeline, kept: Span, overlap: Size) -> Piece {
-  require kept.end <= episode.size
+  require kept.end <= episode.size and kept.end <= episode.stretch_at(kept.start).end
   claim result.kept == kept and result.plays(episode, kept)
 
-  // There's a full overlap on each side, unless the episode ends sooner.
-  claim result.trim_start == overlap or result.trim_start == kept.start < overlap
-  claim result.trim_end == overlap or result.trim_end == episode.size - kept.end < overlap
+  // There's a full overlap on each side, unless the stretch ends sooner.
+  claim result.trim_start == overlap
+    or (result.trim_start < overlap and episode.is_border(kept.start - result.trim_start))
+  claim result.trim_end == overlap
+    or (result.trim_end < overlap and episode.is_border(kept.end + result.trim_end))
 
-  trim_start = min(overlap, kept.start)
-  trim_end = min(overlap, episode.size - kept.end)
+  stretch = episode.stretch_at(kept.start)
+  trim_start = min(overlap, kept.start - stretch.start)
+  trim_end = min(overlap, stretch.end - kept.end)
   whole = Span { start: kept.start - trim_start, end: kept.end + trim_end }
   Piece { kept, clips: episode.excerpt(whole), samples: whole.size(), trim_start, trim_end }
 }

@@ -5,7 +5,7 @@ import ./model { Extent, Place, Sketch }
 test "the trimmed pieces play what the model does" (sketch: Sketch, usual: Extent, overlap: Place) {
   edits = sketch.job()
   episode = Timeline.of(edits) catch :nothing_left { return }
-  spans = division.divide(episode.size, usual, division.silences_in(episode, edits))
+  spans = division.divide(episode, usual, division.silences_in(episode, edits))
   finished =
     spans.map(kept => Finished<Piece> { span: kept, outcome: Piece.of(episode, kept, overlap) })
   var joined = List<model.Sample>()
@@ -43,4 +43,17 @@ test "an overlap reaches across a cut and into an insert, but not past the episo
 
   near_both_ends = Piece.of(episode, Span { start: 2, end: 49 }, 5)
   expect (near_both_ends.trim_start, near_both_ends.trim_end, near_both_ends.samples) == (2, 1, 50)
+}
+
+test "an overlap stops at both ends of an insert that's apart, from either side" {
+  ad = Insert { at: 20, file: "ad", samples: 10, level: each(:own, :keep) }
+  episode = Timeline.of(Job {
+    sample_rate: 1,
+    recording: Recording { file: "take", samples: 40 },
+    inserts: [ad],
+  })
+
+  (start, end, trims) = each((10, 18, (5, 2)), (21, 27, (1, 3)), (30, 40, (0, 5)))
+  piece = Piece.of(episode, Span { start, end }, 5)
+  expect (Int(piece.trim_start), Int(piece.trim_end)) == trims and piece.clips.size == 1
 }

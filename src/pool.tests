@@ -15,12 +15,21 @@ fn work(piece: Span, time_limit: Duration) -> Attempt<Span> {
   if needed <= time_limit { :done(piece) } else { :timed_out }
 }
 
+// The last span takes whatever is left over.
+fn spans_of(size: Size, usual: Length) -> List<Span> {
+  count = size / usual
+  List.filled_by(count, i => Span {
+    start: i * usual,
+    end: if i == count - 1 { size } else { (i + 1) * usual },
+  })
+}
+
 const three_workers = Policy { workers: 3, shortest: 2, silences: [] }
 
 test "in any order of tasks, each sample is done once, by no more than the workers at a time" {
   simulate(only: [], () => {
     policy = Policy { ..three_workers, silences: [Span { start: 8, end: 9 }] }
-    finished = complete(division.divide(85, 20, []), 85, policy, piece => work(piece, 12s))
+    finished = complete(spans_of(85, 20), 85, policy, piece => work(piece, 12s))
     expect finished.map(each => each.span.end) == [8, 20, 30, 40, 50, 60, 72, 78, 85]
     expect finished.all(each => each.outcome == each.span)
   })
@@ -35,14 +44,14 @@ test "the halves of a single span are worked on at the same time" {
 }
 
 test "work that always times out is given up on after a few rounds" {
-  spans = division.divide(6400, 64, [])
+  spans = spans_of(6400, 64)
   expect complete(spans, 6400, three_workers, piece => work(piece, 1ms)) fails TooSlow { .. }
   expect Activity.begun() <= 3 * 8 and Activity.now() == 0
 }
 
 test "a failure is passed on, and stops the other workers" {
   simulate(only: [], () => {
-    expect complete(division.divide(1000, 100, []), 1000, three_workers, piece => {
+    expect complete(spans_of(1000, 100), 1000, three_workers, piece => {
       if piece.start == 200 { fail Broken {} }
       work(piece, 1h)
     }) fails Broken {}
@@ -52,7 +61,7 @@ test "a failure is passed on, and stops the other workers" {
 }
 
 test "work that's canceled doesn't count as complete" {
-  spans = division.divide(1000, 100, [])
+  spans = spans_of(1000, 100)
   expect tasks.limit_waits(
     150s,
     () => complete(spans, 1000, three_workers, piece => work(piece, 1h)),
@@ -64,7 +73,7 @@ test "whenever it's canceled, it fails or has every span's own outcome" {
   simulate(only: [], () => {
     finished = tasks.limit_waits(
       limit,
-      () => complete(division.divide(40, 10, []), 40, three_workers, piece => work(piece, 6s)),
+      () => complete(spans_of(40, 10), 40, three_workers, piece => work(piece, 6s)),
     ) catch Interrupted {} {
       expect limit < 30s
       return

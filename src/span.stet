@@ -10,6 +10,10 @@ pub fn Span.size(self) -> Size { @end - @start }
 
 pub fn Span.has(self, sample: Int) -> Bool { @start <= sample < @end }
 
+pub spec fn Span.contains(self, other: Span) -> Bool { @start <= other.start and other.end <= @end }
+
+pub spec fn Span.overlaps(self, other: Span) -> Bool { @start < other.end and other.start < @end }
+
 pub spec fn covers(spans: [Span], sample: Int) -> Bool {
   any span in spans { span.start <= sample < span.end }
 }

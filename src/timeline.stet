@@ -20,6 +20,15 @@ pub data Segment { at: Size, clip: Clip }
 pub fn Segment.end(self) -> Int { @at + @clip.span.size() }
 pub fn Segment.is_recorded(self) -> Bool { @clip.source is :recording(_) }
 
+// An insert that's leveled apart from the rest, and the span of the episode that it plays in.
+pub data Apart { span: Span, insert: Insert }
+
+fn Segment.as_apart(self) -> Apart? {
+  :insert(insert) = @clip.source else return none
+  if insert.level is :episode { return none }
+  Apart { span: Span { start: @at, end: @end() }, insert }
+}
+
 pub table EditError | message: LogLine {
   nothing_left      | "the cuts leave nothing of the episode"
   too_long          | "the episode has more samples than can be counted"
@@ -49,10 +58,17 @@ pub type Timeline {
   pub readonly size: Size = 0,
   // The segments without the inserts, so that a sample of the recording can be found quickly.
   recorded: List<Segment> = [],
+  pub readonly apart: List<Apart> = [],
 }
   claim @recorded == @segments.filter(segment => segment.is_recorded())
   claim every j in 0..@recorded.size {
     every i in 0..j { @recorded[i].clip.span.end <= @recorded[j].clip.span.start }
+  }
+
+  claim @apart == @segments.filter_map(segment => segment.as_apart())
+  claim every each in @apart { each.span.end <= @size }
+  claim every j in 0..@apart.size {
+    every i in 0..j { @apart[i].span.end <= @apart[j].span.start }
   }
 
   // Each segment starts where the one before it ends.
@@ -166,8 +182,35 @@ fn Timeline.add(edit self, clip: Clip) {
   end = Size.of(@size + clip.span.size()) else fail EditError.too_long
   segment = Segment { at: @size, clip }
   if segment.is_recorded() { @recorded.push(segment) }
+  if segment.as_apart() is some(apart) { @apart.push(apart) }
   @segments.push(segment)
   @size = end
+}
+
+// Whether a span has nothing of an insert that's apart, or else has nothing but that insert.
+pub spec fn Timeline.is_unmixed(self, part: Span) -> Bool {
+  every each in @apart { each.span.contains(part) or not each.span.overlaps(part) }
+}
+
+// Whether the episode, or an insert that's apart, starts or ends here.
+pub spec fn Timeline.is_border(self, position: Int) -> Bool {
+  position == 0
+    or position == @size
+    or any each in @apart { position == each.span.start or position == each.span.end }
+}
+
+// Returns the insert that's apart, or the unbroken run of the rest, that plays at `position`.
+pub fn Timeline.stretch_at(self, position: Size) -> Span {
+  require position < @size
+  claim result.has(position) and result.end <= @size and @is_unmixed(result)
+  claim @is_border(result.start) and @is_border(result.end)
+
+  next = @apart.partition_point(each => each.span.end <= position)
+  if @apart.get(next) is some(each) and each.span.has(position) { return each.span }
+  Span {
+    start: if next == 0 { 0 } else { @apart[next - 1].span.end },
+    end: if next == @apart.size { @size } else { @apart[next].span.start },
+  }
 }
 
 // Whether the first sample of the recording that's kept, from `mark` on, plays at `position`.

@@ -19,6 +19,13 @@ test "the timeline plays what the model does" (sketch: Sketch) {
   expect played(segments.map(segment => segment.clip)) == expected
 }
 
+test "each sample is in the model's stretch" (sketch: Sketch) {
+  episode = Timeline.of(sketch.job()) catch :nothing_left { return }
+  for stretch in model.stretches(sketch.job()) {
+    for position in stretch.start..stretch.end { expect episode.stretch_at(position) == stretch }
+  }
+}
+
 test "cuts may overlap, and an insert inside one plays where the cut was" {
   edits = Job {
     ..take_of_100,
