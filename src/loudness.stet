@@ -1,4 +1,4 @@
-// Chooses the one volume adjustment from the pieces' measurements.
+// Chooses one volume adjustment from the measurements of the pieces that are to share it.
 import ./job { Length }
 
 pub type Decibels = Decimal(2)
@@ -12,9 +12,10 @@ pub data Measurement { blocks: List<Level?>, peak: Level? } where not blocks.is_
 
 pub data Measured { samples: Length, levels: Measurement }
 
-pub data Goal { loudness: Level, peak_limit: Level }
+// With no loudness to aim for, the audio is only changed to bring a peak down to the limit.
+pub data Goal { loudness: Level?, peak_limit: Level }
 
-// The whole episode's levels, before the adjustment.
+// The levels of all the pieces together, before the adjustment.
 pub data Overall { loudness: Level?, peak: Level? }
 
 pub data Adjustment { overall: Overall, gain: Decibels, is_limited_by_peak: Bool }
@@ -40,21 +41,22 @@ pub fn choose(pieces: [Measured], goal: Goal) -> Adjustment {
   // No measured peak ends up past the limit.
   claim is_safe(result.gain, pieces, goal.peak_limit)
 
-  // The episode is never made louder than was asked, and is only quieter if a peak is at the limit.
-  claim if result.overall.loudness is some(loudness) {
-    loudness + result.gain == goal.loudness
-      or (loudness + result.gain < goal.loudness
+  // The audio is never made louder than was asked, and is only quieter if a peak is at the limit.
+  claim if result.overall.loudness is some(loudness) and goal.loudness is some(target) {
+    loudness + result.gain == target
+      or (loudness + result.gain < target
         and pieces.any(
           piece => piece.levels.peak is some(peak) and peak + result.gain == goal.peak_limit
         ))
   }
 
-  // The episode has a loudness if, and only if, some block is above -70 LUFS.
+  // It has a loudness if, and only if, some block is above -70 LUFS.
   claim (result.overall.loudness is not none) == has_block_above(pieces, -70)
 
-  // An episode that's too quiet to measure is never turned up, and is only turned down for a peak.
-  claim if result.overall.loudness is none {
-    result.gain == 0 or (result.gain < 0 and result.is_limited_by_peak)
+  // What's kept, or is too quiet to measure, is never turned up, and is only turned down for a
+  // peak.
+  claim if result.overall.loudness is none or goal.loudness is none {
+    if result.is_limited_by_peak { result.gain < 0 } else { result.gain == 0 }
   }
 
   // The peak that's reported is the highest one, and if it limited the gain, it's now at the limit.
@@ -67,13 +69,17 @@ pub fn choose(pieces: [Measured], goal: Goal) -> Adjustment {
     result.overall.peak is some(peak) and peak + result.gain == goal.peak_limit
   }
 
-  // The user is told if, and only if, the episode falls short of the target.
-  claim if result.overall.loudness is some(loudness) {
-    result.is_limited_by_peak == (loudness + result.gain != goal.loudness)
+  // The user is told if, and only if, it falls short of the target.
+  claim if result.overall.loudness is some(loudness) and goal.loudness is some(target) {
+    result.is_limited_by_peak == (loudness + result.gain != target)
   }
 
   overall = Overall { loudness: overall_loudness(pieces), peak: highest_peak(pieces) }
-  wanted: Decibels = if overall.loudness is some(loudness) { goal.loudness - loudness } else { 0 }
+  wanted: Decibels = match (goal.loudness, overall.loudness) {
+    (some(target), some(loudness)) => target - loudness
+    else => 0
+  }
+
   if overall.peak is some(peak) and peak + wanted > goal.peak_limit {
     return Adjustment { overall, gain: goal.peak_limit - peak, is_limited_by_peak: true }
   }

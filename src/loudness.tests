@@ -35,6 +35,13 @@ test "silence isn't turned up, and doesn't count toward the loudness" {
   expect choose([piece(1000, none, none), piece(10, -20, -10)], goal).gain == 4
 }
 
+test "with no loudness to aim for, only a peak past the limit changes the gain" {
+  (peak, gain, is_limited_by_peak): (Level, Decibels, Bool) =
+    each((-1.01, 0, false), (-1, 0, false), (-0.99, -0.01, true))
+  expect choose([piece(10, -30, peak)], Goal { ..goal, loudness: none })
+    == Adjustment { overall: Overall { loudness: -30, peak }, gain, is_limited_by_peak }
+}
+
 test "loudness is averaged by power and by length" {
   // 10 log10((0.01 + 0.001) / 2), and 10 log10((0.01 + 9 * 0.001) / 10)
   expect overall_loudness([piece(5, -20, 0), piece(5, -30, 0)]) == -22.6

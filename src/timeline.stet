@@ -199,6 +199,15 @@ pub spec fn Timeline.is_border(self, position: Int) -> Bool {
     or any each in @apart { position == each.span.start or position == each.span.end }
 }
 
+// Returns the index in `apart` of the insert that plays at `position`, or none if the rest does.
+pub fn Timeline.find_apart(self, position: Size) -> Size? {
+  claim if result is some(found) { found < @apart.size }
+  claim every i, each in @apart { each.span.has(position) == (result == i) }
+
+  next = @apart.partition_point(each => each.span.end <= position)
+  if @apart.get(next) is some(each) and each.span.has(position) { next } else { none }
+}
+
 // Returns the insert that's apart, or the unbroken run of the rest, that plays at `position`.
 pub fn Timeline.stretch_at(self, position: Size) -> Span {
   require position < @size

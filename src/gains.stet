@@ -1,0 +1,114 @@
+// Chooses a gain for each insert that's apart, and one for all of the rest.
+import json { Json }
+import ./job { Insert, Leveling }
+import ./loudness { Adjustment, Decibels, Goal, Level, Measured, Measurement }
+import ./pool { Finished }
+import ./span { Span }
+import ./timeline { Apart, Timeline }
+
+// What the report says of an insert that's apart. `at` counts samples of the episode.
+pub data LeveledInsert {
+  file: Text,
+  at: Size,
+  samples: Size,
+  level: Leveling,
+  loudness: Level?,
+  peak: Level?,
+  gain_db: Decibels,
+  limited_by_peak: Bool,
+}
+
+pub LeveledInsert is Json { writes_null = true }
+
+pub fn LeveledInsert.end(self) -> Int { @at + @samples }
+
+pub type Gains { pub readonly rest: Adjustment, pub readonly inserts: List<LeveledInsert> }
+  claim every j in 0..@inserts.size {
+    every i in 0..j { @inserts[i].end() <= @inserts[j].at }
+  }
+
+// Whether `gain` is that of the insert that's apart at `position`, or else that of the rest.
+pub spec fn Gains.gives(self, position: Int, gain: Decibels) -> Bool {
+  (every insert in @inserts {
+    if insert.at <= position < insert.end() { gain == insert.gain_db }
+  }) and (gain == @rest.gain or any insert in @inserts { insert.at <= position < insert.end() })
+}
+
+pub fn Gains.at(self, position: Size) -> Decibels {
+  claim @gives(position, result)
+
+  next = @inserts.partition_point(insert => insert.end() <= position)
+  if @inserts.get(next) is some(insert) and insert.at <= position {
+    insert.gain_db
+  } else {
+    @rest.gain
+  }
+}
+
+// The pieces whose spans pass the test. Each piece's blocks share its own length.
+spec fn levels_where(measured: [Finished<Measurement>], test: fn(Span) -> Bool) -> [Measured] {
+  measured
+    .filter(each => test(each.span))
+    .map(each => Measured { samples: each.span.size(), levels: each.outcome })
+}
+
+spec fn goal_of(insert: Insert, goal: Goal) -> Goal {
+  if insert.level is :keep { return Goal { ..goal, loudness: none } }
+  if insert.target is some(target) { Goal { ..goal, loudness: target.loudness } } else { goal }
+}
+
+spec fn LeveledInsert.describes(self, apart: Apart, adjustment: Adjustment) -> Bool {
+  @file == apart.insert.file
+    and @at == apart.span.start
+    and @end() == apart.span.end
+    and @level == apart.insert.level
+    and @loudness == adjustment.overall.loudness
+    and @peak == adjustment.overall.peak
+    and @gain_db == adjustment.gain
+    and @limited_by_peak == adjustment.is_limited_by_peak
+}
+
+pub fn choose(episode: Timeline, measured: [Finished<Measurement>], goal: Goal) -> Gains {
+  // The rest is leveled from all of its own pieces, and from no others.
+  claim result.rest == loudness.choose(
+    levels_where(measured, part => not episode.apart.any(apart => apart.span.has(part.start))),
+    goal,
+  )
+
+  // So is each insert that's apart.
+  claim result.inserts.size == episode.apart.size and every i, apart in episode.apart {
+    own = levels_where(measured, part => apart.span.has(part.start))
+    result.inserts[i].describes(apart, loudness.choose(own, goal_of(apart.insert, goal)))
+  }
+
+  var rest = List<Measured>(), own = List.filled(episode.apart.size, List<Measured>())
+  for each in measured {
+    piece = Measured { samples: each.span.size(), levels: each.outcome }
+    if episode.find_apart(each.span.start) is some(i) {
+      own[i].push(piece)
+    } else {
+      rest.push(piece)
+    }
+  }
+
+  Gains {
+    rest: loudness.choose(rest, goal),
+    inserts: List.filled_by(own.size, i => level_apart(episode.apart[i], own[i], goal)),
+  }
+}
+
+fn level_apart(apart: Apart, pieces: [Measured], goal: Goal) -> LeveledInsert {
+  insert = apart.insert
+  target = if insert.level is :keep { none } else { insert.target?.loudness else goal.loudness }
+  adjustment = loudness.choose(pieces, Goal { ..goal, loudness: target })
+  LeveledInsert {
+    file: insert.file,
+    at: apart.span.start,
+    samples: apart.span.size(),
+    level: insert.level,
+    loudness: adjustment.overall.loudness,
+    peak: adjustment.overall.peak,
+    gain_db: adjustment.gain,
+    limited_by_peak: adjustment.is_limited_by_peak,
+  }
+}
