@@ -23,7 +23,7 @@ pub data Written { gain: Decibels, samples: List<Sample> }
 
 pub Written is Json
 
-// This sample peaks at -3 dB, and every other at -10 dB.
+// This sample peaks at -3 dB, the tenth of a sketch's insert at 0.5 dB, and every other at -10 dB.
 const loudest = Sample { file: "take.wav", index: 37 }
 
 // To the helper "meter", the recording is at -30 LUFS and an insert is at -10.
@@ -39,6 +39,7 @@ pub fn blocks_of(samples: [Sample], readings: Readings) -> List<Int?> {
 }
 
 pub fn peak_of(samples: [Sample]) -> Decibels {
+  if samples.any(sample => sample.file.starts_with("insert-") and sample.index == 9) { return 0.5 }
   if samples.has(loudest) { -3 } else { -10 }
 }
 

@@ -68,6 +68,21 @@ spec fn LeveledInsert.describes(self, apart: Apart, adjustment: Adjustment) -> B
     and @limited_by_peak == adjustment.is_limited_by_peak
 }
 
+// Whether `gain` keeps the limit for every peak of all that's leveled with `position`.
+pub spec fn is_safe(
+  gain: Decibels,
+  position: Int,
+  episode: Timeline,
+  measured: [Finished<Measurement>],
+  peak_limit: Level,
+) -> Bool {
+  every each in measured {
+    if episode.levels_together(each.span.start, position) and each.outcome.peak is some(peak) {
+      peak + gain <= peak_limit
+    }
+  }
+}
+
 pub fn choose(episode: Timeline, measured: [Finished<Measurement>], goal: Goal) -> Gains {
   // The rest is leveled from all of its own pieces, and from no others.
   claim result.rest == loudness.choose(
@@ -79,6 +94,14 @@ pub fn choose(episode: Timeline, measured: [Finished<Measurement>], goal: Goal) 
   claim result.inserts.size == episode.apart.size and every i, apart in episode.apart {
     own = levels_where(measured, part => apart.span.has(part.start))
     result.inserts[i].describes(apart, loudness.choose(own, goal_of(apart.insert, goal)))
+  }
+
+  claim every position: Size {
+    every gain: Decibels {
+      if result.gives(position, gain) {
+        is_safe(gain, position, episode, measured, goal.peak_limit)
+      }
+    }
   }
 
   var rest = List<Measured>(), own = List.filled(episode.apart.size, List<Measured>())

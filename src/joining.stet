@@ -1,17 +1,33 @@
 // The joining list, which tells the user how to put the pieces back together.
 import ./folder { Folder }
+import ./gains { Gains }
+import ./loudness { Decibels }
 import ./pieces { Piece }
+import ./span { Span }
 import ./timeline { Timeline }
 
 // One line of the joining list. The file has `samples`, and what's left after both trims plays from
 // the position `at` of the episode.
-pub data Join { file: Text, at: Size, samples: Size, trim_start: Size, trim_end: Size }
+pub data Join {
+  file: Text,
+  at: Size,
+  samples: Size,
+  trim_start: Size,
+  trim_end: Size,
+  gain_db: Decibels,
+}
 
 spec fn Join.end(self) -> Int { @at + @samples - @trim_start - @trim_end }
+
+// Whether its file has any of that part of the episode, even in an overlap.
+pub spec fn Join.reaches(self, part: Span) -> Bool {
+  @at - @trim_start < part.end and part.start < @end() + @trim_end
+}
 
 pub spec fn describes(joins: [Join], processed: [Piece], output: Folder) -> Bool {
   joins.size == processed.size and every i, piece in processed {
     joins[i].file == output.name_for(piece.kept)
+      and joins[i].at == piece.kept.start
       and joins[i].samples == piece.samples
       and joins[i].trim_start == piece.trim_start
       and joins[i].trim_end == piece.trim_end
@@ -27,8 +43,9 @@ pub spec fn is_seamless(joins: [Join], size: Int) -> Bool {
     and every i in 1..joins.size { joins[i].at == joins[i - 1].end() }
 }
 
-pub fn list(processed: [Piece], output: Folder) -> List<Join> {
+pub fn list(processed: [Piece], chosen: Gains, output: Folder) -> List<Join> {
   claim describes(result, processed, output)
+  claim every join in result { join.gain_db == chosen.at(join.at) }
   claim every episode: Timeline {
     if pieces.join_up(processed, episode) { is_seamless(result, episode.size) }
   }
@@ -39,5 +56,6 @@ pub fn list(processed: [Piece], output: Folder) -> List<Join> {
     samples: piece.samples,
     trim_start: piece.trim_start,
     trim_end: piece.trim_end,
+    gain_db: chosen.at(piece.kept.start),
   })
 }

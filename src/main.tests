@@ -5,6 +5,7 @@ import server/scenarios {
 import unix { SignalKind }
 import ./activity { Activity, Counts }
 import ./fake_helper { Written }
+import ./gains { LeveledInsert }
 import ./job { Insert, Recording }
 import ./loudness { Decibels }
 import ./model { Sample, Sketch }
@@ -43,13 +44,16 @@ fn report_of(result: CommandResult) -> Report {
   json.decode<Report>(result.stdout) catch e { panic("the report can't be read: {e}") }
 }
 
-// Joins the pieces as the report says, and checks that each was given the report's gain.
+// Joins the pieces as the report says, and checks that each was given the gain that's listed for
+// it, which has to be that of its insert, or else that of the rest.
 fn joined(report: Report) -> List<Sample> {
   var samples = List<Sample>()
   for piece in report.pieces {
     written = json.try_decode<Written>(read_file(piece.file) else panic("{piece.file} is missing"))
       else panic("{piece.file} is unfinished")
-    expect written.gain == report.gain_db and written.samples.size == piece.samples
+    apart = report.leveled_inserts.first_where(each => each.at <= piece.at < each.at + each.samples)
+    expect piece.gain_db == (apart?.gain_db else report.gain_db)
+    expect written.gain == piece.gain_db and written.samples.size == piece.samples
     expect piece.at == samples.size
     samples.extend(written.samples[piece.trim_start..piece.samples - piece.trim_end])
   }
@@ -86,9 +90,9 @@ test "a whole run, and all that it prints" with scenarios {
     (run_folder, _) = report_of(result).pieces[0].file.cut_last('/')
     expect result.stdout.words().list().join("").replace(run_folder, "RUN")
       == `{"sample_rate":1,"samples":85,"loudness":-20.00,"peak":-3.00,"gain_db":2.00,`
-        + `"limited_by_peak":true,"pieces":[`
-        + `{"file":"RUN/0-43.wav","at":0,"samples":44,"trim_start":0,"trim_end":1},`
-        + `{"file":"RUN/43-85.wav","at":43,"samples":43,"trim_start":1,"trim_end":0}`
+        + `"limited_by_peak":true,"leveled_inserts":[],"pieces":[`
+        + `{"file":"RUN/0-43.wav","at":0,"samples":44,"trim_start":0,"trim_end":1,"gain_db":2.00},`
+        + `{"file":"RUN/43-85.wav","at":43,"samples":43,"trim_start":1,"trim_end":0,"gain_db":2.00}`
         + `],"chapters":[{"at":15,"time":"00:00:15.000","title":"News"}],`
         + `"dropped_chapters":[{"at":95,"title":"Bloopers"}]}`
   })
@@ -204,7 +208,9 @@ test "the joined pieces, the chapters and the levels are the model's" (
     expect report.chapters.map(chapter => chapter.at)
       == edits.chapters.filter_map(mark => model.chapter_position(edits, mark.at)).sorted()
     expect_overlaps_within(model.stretches(edits), overlap, report)
-    expect_levels_of(expected, readings, report)
+    rest = expected.filter(sample => model.apart_with(edits, sample) is none)
+    expect_levels_of(rest, readings, report)
+    expect report.leveled_inserts == leveled_inserts_of(edits, readings)
   })
 }
 
@@ -217,15 +223,48 @@ fn expect_overlaps_within(stretches: [Span], overlap: Int, report: Report) {
   }
 }
 
-// The model takes the episode whole, and knows nothing of pieces or overlaps.
-fn expect_levels_of(episode: [Sample], readings: model.Readings, report: Report) {
-  blocks = fake_helper.blocks_of(episode, readings)
-  overall = model.meter(blocks.map(block => block.map(level => 100 * level)))
-  expect report.loudness.map(level => level.units) == overall
+data Leveled { loudness: Decibels?, peak: Decibels?, gain: Decibels, is_limited: Bool }
 
-  wanted = if overall is some(level) { -16 - Decibels.units(level) } else { 0 }
-  peak = fake_helper.peak_of(episode)
-  expect report.peak == peak and report.gain_db == min(wanted, -1 - peak)
+// The model takes all that shares a gain at once, and knows nothing of pieces or overlaps.
+fn leveled_for(target: Level?, samples: [Sample], readings: model.Readings) -> Leveled {
+  if samples.is_empty() {
+    return Leveled { loudness: none, peak: none, gain: 0, is_limited: false }
+  }
+
+  blocks = fake_helper.blocks_of(samples, readings)
+  overall = model.meter(blocks.map(block => block.map(level => 100 * level)))
+    .map(units => Decibels.units(units))
+  wanted = if (target, overall) is (some(aim), some(level)) { aim - level } else { 0 }
+  peak = fake_helper.peak_of(samples)
+  Leveled { loudness: overall, peak, gain: min(wanted, -1 - peak), is_limited: wanted > -1 - peak }
+}
+
+fn expect_levels_of(rest: [Sample], readings: model.Readings, report: Report) {
+  expect leveled_for(-16, rest, readings) == Leveled {
+    loudness: report.loudness,
+    peak: report.peak,
+    gain: report.gain_db,
+    is_limited: report.limited_by_peak,
+  }
+}
+
+fn leveled_inserts_of(edits: Job, readings: model.Readings) -> List<LeveledInsert> {
+  episode = model.episode(edits)
+  model.stretches(edits).filter_map(stretch => {
+    insert = try model.apart_with(edits, episode[stretch.start])
+    target: Level? = if insert.level is :own { insert.target?.loudness else -16 } else { none }
+    leveled = leveled_for(target, episode[stretch.start..stretch.end], readings)
+    LeveledInsert {
+      file: insert.file,
+      at: stretch.start,
+      samples: insert.samples,
+      level: insert.level,
+      loudness: leveled.loudness.map(level => Level(level)),
+      peak: leveled.peak.map(level => Level(level)),
+      gain_db: leveled.gain,
+      limited_by_peak: leveled.is_limited,
+    }
+  })
 }
 
 test "the same blocks give the model's gain, however they're divided and whatever times out" (

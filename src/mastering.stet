@@ -3,10 +3,11 @@ import json { Json }
 import ./chapters { Chapter }
 import ./division
 import ./folder { Folder }
+import ./gains { Gains, LeveledInsert }
 import ./helper { Helper }
 import ./job { Job, Length, Mark, SampleRate }
 import ./joining { Join }
-import ./loudness { Decibels, Goal, Level, Measured, Measurement }
+import ./loudness { Decibels, Goal, Level, Measurement }
 import ./pieces { Piece }
 import ./pool { Attempt, Finished, Policy }
 import ./span { Span }
@@ -22,7 +23,8 @@ pub data Settings {
   goal: Goal,
 }
 
-// `loudness` and `peak` are as they were measured, before the gain.
+// The levels and the gain are those of the rest, without the inserts that are apart. `loudness` and
+// `peak` are as they were measured, before the gain.
 pub data Report {
   sample_rate: SampleRate,
   samples: Size,
@@ -30,6 +32,7 @@ pub data Report {
   peak: Level?,
   gain_db: Decibels,
   limited_by_peak: Bool,
+  leveled_inserts: List<LeveledInsert>,
   pieces: List<Join>,
   chapters: List<Chapter>,
   dropped_chapters: List<Mark>,
@@ -42,32 +45,39 @@ data Plan { episode: Timeline, helper: Helper, policy: Policy, overlap: Size }
 
 // Leaves the processed pieces in `output`.
 pub fn master(edits: Job, settings: Settings, output: Folder) -> Report {
-  // No piece is processed before all are measured, or with a gain that's too much for any of them.
-  claim before Helper.process(_, _, gain, _) {
+  spec edited = Timeline.of(edits)
+
+  // No piece is processed before all are measured, or with a gain that's too much for any that it's
+  // leveled with.
+  claim before Helper.process(_, piece, gain, _) {
     any Plan.measure_all(_, _) returned measured {
-      loudness.is_safe(gain, levels_of(measured), settings.goal.peak_limit)
+      gains.is_safe(gain, piece.kept.start, edited, measured, settings.goal.peak_limit)
     }
   }
 
-  // The gain puts no peak that any helper reported past the limit.
+  // No peak that any helper reported is put past the limit in a file that has any of that audio.
   claim if succeeds {
-    every Helper.measure(_, _) returned answer {
+    every Helper.measure(_, piece) returned answer {
       if answer is :done(levels) and levels.peak is some(peak) {
-        peak + result.gain_db <= settings.goal.peak_limit
+        every join in result.pieces {
+          if join.reaches(piece.kept) { peak + join.gain_db <= settings.goal.peak_limit }
+        }
       }
     }
   }
 
-  spec edited = Timeline.of(edits)
+  // No helper is given an insert that's apart along with anything else, even if it then times out.
+  claim before Helper.measure(_, piece) { piece.is_unmixed(edited) }
+  claim before Helper.process(_, piece, _, _) { piece.is_unmixed(edited) }
 
-  // The joining list describes pieces that the helper finished with the report's gain. Once they're
+  // The joining list describes pieces that the helper finished with the listed gains. Once they're
   // trimmed, they play the edit sample for sample, each from the position that's listed.
   claim if succeeds {
     any Plan.process_all(_, _, _, _) returned processed {
       pieces.join_up(processed, edited)
         and joining.describes(result.pieces, processed, output)
         and joining.is_seamless(result.pieces, edited.size)
-        and every piece in processed { was_finished(piece, result.gain_db, output) }
+        and every i, piece in processed { was_finished(piece, result.pieces[i].gain_db, output) }
     }
   }
 
@@ -75,17 +85,20 @@ pub fn master(edits: Job, settings: Settings, output: Folder) -> Report {
     result.samples == edited.size and result.sample_rate == edits.sample_rate
   }
 
-  // The levels and the gain are those chosen from the helpers' measurements of the whole edit.
+  // The levels and the gains are those chosen from the helpers' measurements of the whole edit.
+  // Each piece has the gain of the insert that's apart which it's in, or else that of the rest.
   claim if succeeds {
     any Plan.measure_all(_, _) returned measured {
-      chosen = loudness.choose(levels_of(measured), settings.goal)
+      chosen = gains.choose(edited, measured, settings.goal)
       span.make_up(measured.map(each => each.span), edited.size)
         and (every each in measured { was_measured(each, edited) })
         and has_every_answer(measured)
-        and result.gain_db == chosen.gain
-        and result.limited_by_peak == chosen.is_limited_by_peak
-        and result.loudness == chosen.overall.loudness
-        and result.peak == chosen.overall.peak
+        and result.gain_db == chosen.rest.gain
+        and result.limited_by_peak == chosen.rest.is_limited_by_peak
+        and result.loudness == chosen.rest.overall.loudness
+        and result.peak == chosen.rest.overall.peak
+        and result.leveled_inserts == chosen.inserts
+        and every join in result.pieces { chosen.gives(join.at, join.gain_db) }
     }
   }
 
@@ -105,7 +118,7 @@ pub fn master(edits: Job, settings: Settings, output: Folder) -> Report {
     any Helper.process(_, piece, _, _) returned :timed_out { piece.kept == kept }
   }
 
-  // Every piece gets the same gain, which `process_all` is given once.
+  // Every piece gets one of the gains that `process_all` is given once.
   claim never uses Helper.process except [Plan.process_all]
   claim Plan.process_all.calls.size <= 1
 
@@ -124,19 +137,20 @@ pub fn master(edits: Job, settings: Settings, output: Folder) -> Report {
 
   spans = division.divide(episode, to_samples(settings.piece, rate), plan.policy.silences)
   measured = plan.measure_all(spans)
-  adjustment = loudness.choose(levels_of(measured), settings.goal)
+  chosen = gains.choose(episode, measured, settings.goal)
 
   // A span that had to be subdivided for measuring would likely time out again, so it stays apart.
-  processed = plan.process_all(measured.map(each => each.span), adjustment.gain, output)
+  processed = plan.process_all(measured.map(each => each.span), chosen, output)
   corrected = chapters.correct(edits.chapters, episode, rate)
   Report {
     sample_rate: rate,
     samples: episode.size,
-    loudness: adjustment.overall.loudness,
-    peak: adjustment.overall.peak,
-    gain_db: adjustment.gain,
-    limited_by_peak: adjustment.is_limited_by_peak,
-    pieces: joining.list(processed, output),
+    loudness: chosen.rest.overall.loudness,
+    peak: chosen.rest.overall.peak,
+    gain_db: chosen.rest.gain,
+    limited_by_peak: chosen.rest.is_limited_by_peak,
+    leveled_inserts: chosen.inserts,
+    pieces: joining.list(processed, chosen, output),
     chapters: corrected.chapters,
     dropped_chapters: corrected.dropped,
   }
@@ -148,6 +162,7 @@ fn Plan.measure_all(self, spans: [Span]) -> List<Finished<Measurement>> {
 
   // A meter gets the same overlap to warm up on as the piece will be processed with.
   claim before Helper.measure(_, piece) { piece == @piece(piece.kept) }
+  claim before Helper.measure(_, piece) { piece.is_unmixed(@episode) }
 
   // Each span has the levels that the helper gave for its audio, and no answer is left out.
   claim if succeeds {
@@ -163,9 +178,11 @@ fn Plan.measure_all(self, spans: [Span]) -> List<Finished<Measurement>> {
     }
   }
 
-  prove every Helper.measure(_, _) returned answer {
+  prove every Helper.measure(_, piece) returned answer {
     if answer is :done(levels) {
-      any pool.try_span<Measurement>(_, _) returned :done(got) { got == levels }
+      any pool.try_span<Measurement>(kept, _) returned :done(got) {
+        kept == piece.kept and got == levels
+      }
     }
   }
 
@@ -179,42 +196,42 @@ spec fn was_measured(measured: Finished<Measurement>, episode: Timeline) -> Bool
 }
 
 spec fn has_every_answer(measured: [Finished<Measurement>]) -> Bool {
-  every Helper.measure(_, _) returned answer {
+  every Helper.measure(_, piece) returned answer {
     if answer is :done(levels) {
-      any each in measured { each.outcome == levels }
+      any each in measured { each.span == piece.kept and each.outcome == levels }
     }
   }
 }
 
-fn levels_of(measured: [Finished<Measurement>]) -> List<Measured> {
-  // No piece's peak is overlooked, and each piece's blocks share its own length.
-  claim result.size == measured.size and every i, each in measured {
-    result[i].levels == each.outcome and result[i].samples == each.span.end - each.span.start
-  }
-
-  measured.map(each => Measured { samples: each.span.size(), levels: each.outcome })
-}
-
-fn Plan.process_all(self, spans: [Span], gain: Decibels, output: Folder) -> List<Piece> {
+fn Plan.process_all(self, spans: [Span], chosen: Gains, output: Folder) -> List<Piece> {
   proved require span.make_up(spans, @episode.size)
-  claim before Helper.process(_, _, ordered, _) { ordered == gain }
+  claim before Helper.process(_, piece, gain, _) {
+    chosen.gives(piece.kept.start, gain) and piece.is_unmixed(@episode)
+  }
 
   // Whichever spans time out, the very pieces that the helper finished play the episode, sample for
   // sample. The two halves are one claim, since the first alone names no calls, and then the prover
   // doesn't use what it knows of them.
   claim if succeeds {
-    pieces.join_up(result, @episode) and every piece in result { was_finished(piece, gain, output) }
+    pieces.join_up(result, @episode)
+      and every piece in result { was_finished(piece, chosen.at(piece.kept.start), output) }
   }
 
-  finished = pool.complete(spans, @episode.size, @policy, kept => @process(kept, gain, output))
+  finished = pool.complete(
+    spans,
+    @episode.size,
+    @policy,
+    kept => @process(kept, chosen.at(kept.start), output),
+  )
   prove every pool.try_span<Piece>(kept, _) returned got {
     if got is :done(piece) {
-      piece.plays(@episode, kept) and was_finished(piece, gain, output)
+      piece.plays(@episode, kept) and was_finished(piece, chosen.at(kept.start), output)
     }
   }
 
   prove every each in finished {
-    each.outcome.plays(@episode, each.span) and was_finished(each.outcome, gain, output)
+    each.outcome.plays(@episode, each.span)
+      and was_finished(each.outcome, chosen.at(each.span.start), output)
   }
 
   prove pieces.play_their_spans(finished, @episode)

@@ -192,6 +192,11 @@ pub spec fn Timeline.is_unmixed(self, part: Span) -> Bool {
   every each in @apart { each.span.contains(part) or not each.span.overlaps(part) }
 }
 
+// Whether two positions are in the same insert that's apart, or are both in the rest.
+pub spec fn Timeline.levels_together(self, first: Int, second: Int) -> Bool {
+  every each in @apart { each.span.has(first) == each.span.has(second) }
+}
+
 // Whether the episode, or an insert that's apart, starts or ends here.
 pub spec fn Timeline.is_border(self, position: Int) -> Bool {
   position == 0
