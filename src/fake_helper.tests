@@ -45,7 +45,29 @@ pub fn peak_of(samples: [Sample]) -> Decibels {
 
 data Measurement is Json { loudness: F64, peak: Decibels, blocks: List<Int?>? }
 
+// To the helper "by-file", a file has these levels from the sample `from` on.
+pub data Passage { file: Text, from: Int = 0, loudness: Int, peak: Decibels }
+
+pub Passage is Json
+
+fn measure_passages(kept: [Sample], passages: [Passage]) -> Measurement {
+  heard = kept.map(sample => {
+    passages.last_where(each => each.file == sample.file and each.from <= sample.index)
+      else panic("each sample is in a passage")
+  })
+
+  Measurement {
+    loudness: F64(heard[0].loudness),
+    peak: heard.map(each => each.peak).max() else panic("a piece isn't empty"),
+    blocks: heard.map(each => some(each.loudness)),
+  }
+}
+
 fn measurement_of(kept: [Sample], name: Str) -> Text {
+  if name == "by-file" {
+    return json.encode(measure_passages(kept, json.decode<List<Passage>>(io.read("passages.json"))))
+  }
+
   // This helper looks up its answer by the piece's first sample.
   if name == "scripted" {
     answers = json.decode<Map<Text, json.RawJson>>(io.read("answers.json"))
