@@ -22,6 +22,19 @@ def read_wav(name):
         return list(array.array("h", file.readframes(file.getnframes())))
 
 
+def join(report):
+    joined = []
+    for piece in report["pieces"]:
+        samples = read_wav(piece["file"])
+        assert len(samples) == piece["samples"] and len(joined) == piece["at"], piece
+        joined += samples[piece["trim_start"] : len(samples) - piece["trim_end"]]
+    return joined
+
+
+def level(samples, gain):
+    return [int(sample * 10 ** (gain / 20)) for sample in samples]
+
+
 random.seed(1)
 take = [random.randint(-2000, 2000) for _ in range(30_000)]
 take[6000] = 32767  # This is cut, so it mustn't hold the gain back.
@@ -58,14 +71,9 @@ report = json.loads(printed)
 assert report["gain_db"] == 5.02 and report["limited_by_peak"], report
 assert len(report["pieces"]) == 4 and 9100 in [piece["at"] for piece in report["pieces"]], report
 
-joined = []
-for piece in report["pieces"]:
-    samples = read_wav(piece["file"])
-    assert len(samples) == piece["samples"] and len(joined) == piece["at"], piece
-    joined += samples[piece["trim_start"] : len(samples) - piece["trim_end"]]
-
+joined = join(report)
 edited = take[:5000] + take[9000:15_000] + ad + take[15_000:]
-assert joined == [int(sample * 10 ** (5.02 / 20)) for sample in edited]
+assert joined == level(edited, 5.02)
 assert max(map(abs, joined)) <= 32768 * 10 ** (-1 / 20)
 assert [chapter["time"] for chapter in report["chapters"]] == ["00:00:05.000", "00:00:18.500"]
 
@@ -82,6 +90,26 @@ for length in ["2s", "6s", "1h"]:
     ran = subprocess.run([*command, "--piece", length], check=True, stdout=subprocess.PIPE)
     report = json.loads(ran.stdout)
     assert (report["loudness"], report["gain_db"]) == (-20, 4), report
+
+# An intro that peaks at -1.06 dB is left as it is, and an ad at -12 dB comes down to its target.
+intro, ad = [29_000, -29_000] * 750, [8231, -8231] * 2500
+write_wav("ep2/intro.wav", intro)
+write_wav("ep2/ad.wav", ad)
+inserts = [
+    {"at": 0, "file": "intro.wav", "samples": len(intro), "level": "keep"},
+    {"at": 10_000, "file": "ad.wav", "samples": len(ad), "level": "own", "target": -18},
+]
+with open("ep2/job.json", "w") as file:
+    recording = {"file": "take.wav", "samples": len(take)}
+    json.dump({"sample_rate": RATE, "recording": recording, "inserts": inserts}, file)
+
+report = json.loads(subprocess.check_output([*command, "--piece", "2s"]))
+assert (report["loudness"], report["gain_db"]) == (-20, 4), report
+assert [(each["file"], each["at"], each["gain_db"]) for each in report["leveled_inserts"]] == [
+    ("ep2/intro.wav", 0, 0),
+    ("ep2/ad.wav", 11_500, -6),
+], report
+assert join(report) == intro + level(take[:10_000], 4) + level(ad, -6) + level(take[10_000:], 4)
 
 
 def blocks_of(samples, rate):

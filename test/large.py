@@ -60,3 +60,27 @@ for length, pieces, blocks in [("5m", range(1150, 1250), 750), ("1000h", [1], 14
 
     assert position == report["samples"] == COUNT * (STEP - 700)
     assert [chapter["at"] for chapter in report["chapters"]] == list(range(0, position, STEP - 700))
+
+# An insert that's apart costs four runs of the helper, so only one in a hundred is.
+with open("job.json") as file:
+    job = json.load(file)
+for insert in job["inserts"]:
+    if insert["at"] // STEP % 100 == 0:
+        insert.update(level="own", target=-18)
+with open("job.json", "w") as file:
+    json.dump(job, file)
+
+answer_with(750)
+options = "job.json --helper ./helper --out pieces"
+report = json.loads(subprocess.check_output([os.environ["PROGRAM"], *options.split()]))
+apart = range(4000, report["samples"], 100 * (STEP - 700))
+assert [each["at"] for each in report["leveled_inserts"]] == list(apart)
+assert len(report["pieces"]) == 2 * len(apart) + 1
+
+position = 0
+for piece in report["pieces"]:
+    assert (piece["at"], piece["trim_start"], piece["trim_end"]) == (position, 0, 0), piece
+    assert piece["gain_db"] == (2.01 if position in apart else 4.01), piece
+    position += piece["samples"]
+
+assert position == COUNT * (STEP - 700)
