@@ -45,11 +45,19 @@ pub fn Gains.at(self, position: Size) -> Decibels {
   }
 }
 
-// The pieces whose spans pass the test. Each piece's blocks share its own length.
-spec fn levels_where(measured: [Finished<Measurement>], test: fn(Span) -> Bool) -> [Measured] {
-  measured
-    .filter(each => test(each.span))
-    .map(each => Measured { samples: each.span.size(), levels: each.outcome })
+// Each piece's blocks share its own length.
+spec fn levels_of(measured: [Finished<Measurement>]) -> [Measured] {
+  measured.map(each => Measured { samples: each.span.size(), levels: each.outcome })
+}
+
+spec fn levels_in(measured: [Finished<Measurement>], apart: Apart) -> [Measured] {
+  levels_of(measured.filter(each => apart.span.has(each.span.start)))
+}
+
+spec fn levels_of_rest(measured: [Finished<Measurement>], episode: Timeline) -> [Measured] {
+  levels_of(
+    measured.filter(each => not episode.apart.any(apart => apart.span.has(each.span.start)))
+  )
 }
 
 spec fn goal_of(insert: Insert, goal: Goal) -> Goal {
@@ -85,14 +93,11 @@ pub spec fn is_safe(
 
 pub fn choose(episode: Timeline, measured: [Finished<Measurement>], goal: Goal) -> Gains {
   // The rest is leveled from all of its own pieces, and from no others.
-  claim result.rest == loudness.choose(
-    levels_where(measured, part => not episode.apart.any(apart => apart.span.has(part.start))),
-    goal,
-  )
+  claim result.rest == loudness.choose(levels_of_rest(measured, episode), goal)
 
   // So is each insert that's apart.
   claim result.inserts.size == episode.apart.size and every i, apart in episode.apart {
-    own = levels_where(measured, part => apart.span.has(part.start))
+    own = levels_in(measured, apart)
     result.inserts[i].describes(apart, loudness.choose(own, goal_of(apart.insert, goal)))
   }
 
@@ -104,8 +109,28 @@ pub fn choose(episode: Timeline, measured: [Finished<Measurement>], goal: Goal) 
     }
   }
 
+  (rest, own) = group(episode, measured)
+  Gains {
+    rest: loudness.choose(rest, goal),
+    inserts: List.filled_by(own.size, i => level_apart(episode.apart[i], own[i], goal)),
+  }
+}
+
+// Returns the pieces of the rest, and those of each insert that's apart.
+fn group(
+  episode: Timeline,
+  measured: [Finished<Measurement>],
+) -> (List<Measured>, List<List<Measured>>) {
+  claim result.0 == levels_of_rest(measured, episode)
+  claim result.1.size == episode.apart.size
+    and every i, apart in episode.apart { result.1[i] == levels_in(measured, apart) }
+
   var rest = List<Measured>(), own = List.filled(episode.apart.size, List<Measured>())
-  for each in measured {
+  for at, each in measured {
+    invariant rest == levels_of_rest(measured[..at], episode)
+    invariant own.size == episode.apart.size
+      and every i, apart in episode.apart { own[i] == levels_in(measured[..at], apart) }
+
     piece = Measured { samples: each.span.size(), levels: each.outcome }
     if episode.find_apart(each.span.start) is some(i) {
       own[i].push(piece)
@@ -114,10 +139,7 @@ pub fn choose(episode: Timeline, measured: [Finished<Measurement>], goal: Goal) 
     }
   }
 
-  Gains {
-    rest: loudness.choose(rest, goal),
-    inserts: List.filled_by(own.size, i => level_apart(episode.apart[i], own[i], goal)),
-  }
+  (rest, own)
 }
 
 fn level_apart(apart: Apart, pieces: [Measured], goal: Goal) -> LeveledInsert {

@@ -141,6 +141,8 @@ pub fn master(edits: Job, settings: Settings, output: Folder) -> Report {
 
   // A span that had to be subdivided for measuring would likely time out again, so it stays apart.
   processed = plan.process_all(measured.map(each => each.span), chosen, output)
+  joins = joining.list(processed, chosen, output)
+  proof keeps_the_limit(episode, measured, processed, joins, output, settings.goal.peak_limit)
   corrected = chapters.correct(edits.chapters, episode, rate)
   Report {
     sample_rate: rate,
@@ -150,9 +152,33 @@ pub fn master(edits: Job, settings: Settings, output: Folder) -> Report {
     gain_db: chosen.rest.gain,
     limited_by_peak: chosen.rest.is_limited_by_peak,
     leveled_inserts: chosen.inserts,
-    pieces: joining.list(processed, chosen, output),
+    pieces: joins,
     chapters: corrected.chapters,
     dropped_chapters: corrected.dropped,
+  }
+}
+
+// A file only has audio that it's leveled with, so its gain is safe for all of that.
+proof fn keeps_the_limit(
+  episode: Timeline,
+  measured: [Finished<Measurement>],
+  processed: [Piece],
+  joins: [Join],
+  output: Folder,
+  peak_limit: Level,
+) {
+  require every each in measured { episode.is_unmixed(each.span) }
+  require pieces.join_up(processed, episode), joining.describes(joins, processed, output)
+  require every join in joins {
+    gains.is_safe(join.gain_db, join.at, episode, measured, peak_limit)
+  }
+
+  claim every each in measured {
+    every join in joins {
+      if join.reaches(each.span) and each.outcome.peak is some(peak) {
+        peak + join.gain_db <= peak_limit
+      }
+    }
   }
 }
 
@@ -166,7 +192,7 @@ fn Plan.measure_all(self, spans: [Span]) -> List<Finished<Measurement>> {
 
   // Each span has the levels that the helper gave for its audio, and no answer is left out.
   claim if succeeds {
-    every each in result { was_measured(each, @episode) }
+    every each in result { was_measured(each, @episode) and @episode.is_unmixed(each.span) }
   }
 
   claim if succeeds { has_every_answer(result) }
@@ -175,6 +201,7 @@ fn Plan.measure_all(self, spans: [Span]) -> List<Finished<Measurement>> {
   prove every pool.try_span<Measurement>(kept, _) returned got {
     if got is :done(levels) {
       was_measured(Finished<Measurement> { span: kept, outcome: levels }, @episode)
+        and @episode.is_unmixed(kept)
     }
   }
 
