@@ -192,7 +192,9 @@ fn Plan.measure_all(self, spans: [Span]) -> List<Finished<Measurement>> {
 
   // Each span has the levels that the helper gave for its audio, and no answer is left out.
   claim if succeeds {
-    every each in result { was_measured(each, @episode) and @episode.is_unmixed(each.span) }
+    every each in result {
+      was_measured(each, @episode) and @episode.is_unmixed(each.span)
+    }
   }
 
   claim if succeeds { has_every_answer(result) }

@@ -23,12 +23,6 @@ pub fn Segment.is_recorded(self) -> Bool { @clip.source is :recording(_) }
 // An insert that's leveled apart from the rest, and the span of the episode that it plays in.
 pub data Apart { span: Span, insert: Insert }
 
-fn Segment.as_apart(self) -> Apart? {
-  :insert(insert) = @clip.source else return none
-  if insert.level is :episode { return none }
-  Apart { span: Span { start: @at, end: @end() }, insert }
-}
-
 pub table EditError | message: LogLine {
   nothing_left      | "the cuts leave nothing of the episode"
   too_long          | "the episode has more samples than can be counted"
@@ -65,7 +59,11 @@ pub type Timeline {
     every i in 0..j { @recorded[i].clip.span.end <= @recorded[j].clip.span.start }
   }
 
-  claim @apart == @segments.filter_map(segment => segment.as_apart())
+  // The inserts that are apart are all those whose level is "own" or "keep", where they play.
+  claim @apart.map(each => (Int(each.span.start), Int(each.span.end), Source.insert(each.insert)))
+    == @segments
+      .filter(each => each.clip.source is :insert(insert) and insert.level is :own | :keep)
+      .map(each => (Int(each.at), each.end(), each.clip.source))
   claim every each in @apart { each.span.end <= @size }
   claim every j in 0..@apart.size {
     every i in 0..j { @apart[i].span.end <= @apart[j].span.start }
@@ -182,7 +180,10 @@ fn Timeline.add(edit self, clip: Clip) {
   end = Size.of(@size + clip.span.size()) else fail EditError.too_long
   segment = Segment { at: @size, clip }
   if segment.is_recorded() { @recorded.push(segment) }
-  if segment.as_apart() is some(apart) { @apart.push(apart) }
+  if clip.source is :insert(insert) and insert.level is not :episode {
+    @apart.push(Apart { span: Span { start: @size, end }, insert })
+  }
+
   @segments.push(segment)
   @size = end
 }
