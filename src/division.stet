@@ -16,6 +16,8 @@ pub fn divide(episode: Timeline, usual: Length, silences: [Span]) -> List<Span> 
 
   var spans = List<Span>(), start: Size = 0
   while start < episode.size {
+    invariant if spans.is_empty() { start == 0 } else { span.make_up(spans, start) }
+
     stretch = episode.stretch_at(start)
 
     // A stretch's last span may be half as long again, so that no sliver is left over.

@@ -110,10 +110,23 @@ pub fn choose(episode: Timeline, measured: [Finished<Measurement>], goal: Goal) 
   }
 
   (rest, own) = group(episode, measured)
-  Gains {
+  chosen = Gains {
     rest: loudness.choose(rest, goal),
     inserts: List.filled_by(own.size, i => level_apart(episode.apart[i], own[i], goal)),
   }
+
+  // Each piece is in one of the groups, and each group's gain is safe for its own peaks.
+  prove every each in measured {
+    if each.outcome.peak is some(peak) {
+      (every i, apart in episode.apart {
+        if apart.span.has(each.span.start) { peak + chosen.inserts[i].gain_db <= goal.peak_limit }
+      })
+        and (episode.apart.any(apart => apart.span.has(each.span.start))
+          or peak + chosen.rest.gain <= goal.peak_limit)
+    }
+  }
+
+  chosen
 }
 
 // Returns the pieces of the rest, and those of each insert that's apart.
