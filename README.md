@@ -4,9 +4,9 @@ Splits a podcast edit into overlapping pieces for parallel measuring and levelin
 every sample when putting them back together.
 
 It maps out the edited timeline, divides it near the silences that you supply, and has a helper
-program measure the pieces, several at a time. Then it chooses one gain, has the pieces processed,
-and prints a joining list and the corrected chapter times. A piece that times out is subdivided.
-Only the helper touches audio.
+program measure the pieces, several at a time. Then it chooses one gain for the talk, and one for
+each insert that's leveled apart, has the pieces processed, and prints a joining list and the
+corrected chapter times. A piece that times out is subdivided. Only the helper touches audio.
 
 ## Running it
 Build it with `stet build`, which writes tmp/main. Describe the edit in job.json:
@@ -16,14 +16,18 @@ Build it with `stet build`, which writes tmp/main. Describe the edit in job.json
   "sample_rate": 8000,
   "recording": {"file": "take.wav", "samples": 480000},
   "cuts": [{"start": 80000, "end": 120000}],
-  "inserts": [{"at": 0, "file": "intro.wav", "samples": 16000}],
+  "inserts": [
+    {"at": 0, "file": "intro.wav", "samples": 16000, "level": "keep"},
+    {"at": 440000, "file": "ad.wav", "samples": 80000, "level": "own", "target": -18}
+  ],
   "chapters": [{"at": 100000, "title": "News"}],
   "silences": [{"start": 270000, "end": 274000}]
 }
 ```
 
 Positions count samples of the unedited recording, from 0, and an `end` isn't included. The four
-lists are optional and may be in any order. An insert plays just before the sample `at`.
+lists are optional and may be in any order. An insert plays just before the sample `at`. Here the
+intro is kept as it is, and the ad is brought to -18 LUFS by itself.
 
 File names start from the job's folder. The helper gets JOB as you typed it, up to its last `/`,
 followed by the name. Nothing is tidied or looked up, so `../intro.wav` in ep2/job.json becomes
@@ -41,11 +45,20 @@ The output is like this:
 
 ```json
 {
-  "sample_rate": 8000, "samples": 456000,
+  "sample_rate": 8000, "samples": 536000,
   "loudness": -23.32, "peak": -20.30, "gain_db": 7.32, "limited_by_peak": false,
+  "leveled_inserts": [
+    {"file": "intro.wav", "at": 0, "samples": 16000, "level": "keep",
+     "loudness": -14.00, "peak": -1.06, "gain_db": 0.00, "limited_by_peak": false},
+    {"file": "ad.wav", "at": 416000, "samples": 80000, "level": "own",
+     "loudness": -12.00, "peak": -3.00, "gain_db": -6.00, "limited_by_peak": false}
+  ],
   "pieces": [
-    {"file": "pieces/run-…/0-248000.wav", "at": 0, "samples": 256000, "trim_start": 0, "trim_end": 8000},
-    {"file": "pieces/run-…/248000-456000.wav", "at": 248000, "samples": 216000, "trim_start": 8000, "trim_end": 0}
+    {"file": "pieces/run-…/0-16000.wav", "at": 0, "samples": 16000, "trim_start": 0, "trim_end": 0, "gain_db": 0.00},
+    {"file": "pieces/run-…/16000-248000.wav", "at": 16000, "samples": 240000, "trim_start": 0, "trim_end": 8000, "gain_db": 7.32},
+    {"file": "pieces/run-…/248000-416000.wav", "at": 248000, "samples": 176000, "trim_start": 8000, "trim_end": 0, "gain_db": 7.32},
+    {"file": "pieces/run-…/416000-496000.wav", "at": 416000, "samples": 80000, "trim_start": 0, "trim_end": 0, "gain_db": -6.00},
+    {"file": "pieces/run-…/496000-536000.wav", "at": 496000, "samples": 40000, "trim_start": 0, "trim_end": 0, "gain_db": 7.32}
   ],
   "chapters": [{"at": 96000, "time": "00:00:12.000", "title": "News"}],
   "dropped_chapters": []
@@ -59,16 +72,39 @@ from before the gain.
 It exits with 1 if the work failed, 2 for a wrong job or option, and 3 if the output was lost. A run
 that fails or is interrupted removes its pieces.
 
-## The episode's loudness
-Pauses are left out, as a meter leaves them out:
+## Leveling an insert apart
+An insert may have a `level`:
+
+| `level` | Its gain |
+|-|-|
+| `"episode"` | The same as the talk's. This is the default. |
+| `"own"` | Chosen from its own pieces alone. It aims for its `target`, which is any number that `--loudness` would accept, or else for `--loudness`. |
+| `"keep"` | 0, though it's still measured. If its peak is past `--peak-limit`, it's turned down to the limit, and is `limited_by_peak`. |
+
+Any other `level`, or a `target` without `"own"`, is refused.
+
+An `"own"` or `"keep"` insert is *apart*, and is leveled by itself, even if another has the same
+file. Everything else is *the rest*, which gets one gain from all of its pieces together.
+`--peak-limit` holds for every gain.
+
+Each insert that's apart is a *stretch* of the episode, and so is each unbroken run of the rest. A
+stretch is divided from its own start, however short it is, and overlap stops at its ends.
+
+The report's own `loudness`, `peak`, `gain_db` and `limited_by_peak` describe the rest, and are null,
+null, 0 and false if there's none. `samples` is the whole episode's. `leveled_inserts` lists the
+inserts that are apart in playing order, each with its `file` as the helper gets it.
+
+## Loudness
+The rest has one loudness, and so does each insert that's apart. Pauses are left out, as a meter
+leaves them out:
 
 1. A piece's length, without its overlap, is shared equally among its blocks, null ones included.
    Its own `loudness` isn't used. But a piece whose `blocks` is missing, null or empty is one block,
    at its `loudness`.
 2. Blocks that are null, or at -70 or below, are left out. If none is left, there's no loudness.
-3. The power of the rest is averaged by length, and that level is rounded to two places. Blocks that
-   are 10 dB or more below it are left out.
-4. The same average of those that remain, rounded, is the report's `loudness`.
+3. The power of the others is averaged by length, and that level is rounded to two places. Blocks
+   that are 10 dB or more below it are left out.
+4. The same average of those that remain, rounded, is the `loudness` that's reported.
 
 Without blocks, the figure is only an estimate, which depends on how the episode was divided, and so
 on `--piece` and on what timed out. The peak limit holds either way.
@@ -112,14 +148,21 @@ they finish. That a run does succeed is only tested.
   looked up or removed is only tested.
 - No piece is processed until every sample is in a measured piece, and each measurement counts for
   the piece that it was made of, at that piece's length.
-- Every piece is ordered with the report's `gain_db`, which puts no peak that was read from a helper
-  past the limit, even in a piece that the loudness leaves out. The report's `peak` is the highest
-  of them.
-- The gain brings the report's `loudness` to the target, unless that would put a peak past the
-  limit, and then it puts that peak at the limit and says `limited_by_peak`. An episode with no
-  loudness is only changed to bring a peak down to the limit.
-- The episode has a loudness if, and only if, some block is above -70. The figure itself, and that
-  equally long blocks give the same gain however they're divided, are only tested.
+- An insert that's apart shares no piece with anything else, even in an overlap. The first division
+  is proved to keep it apart. That the halves of a piece stay in its stretch is checked on every
+  call. Where the seams fall inside a stretch is only tested.
+- `leveled_inserts` has just the inserts that are apart, in playing order. The levels and gain of
+  each are chosen from all of its own pieces and no others, and so are those of the rest.
+- Every piece is ordered with the `gain_db` that's listed for it, which is its insert's if that's
+  apart, and otherwise the report's.
+- No peak that was read from a helper is put past the limit in any file that has some of that piece,
+  even if the loudness leaves the piece out. Each `peak` is the highest of its own pieces'.
+- Each gain brings its `loudness` to its target, unless that would put a peak past the limit, and
+  then it puts that peak at the limit and says `limited_by_peak`. What's kept, or has no loudness,
+  is only changed to bring a peak down to the limit.
+- The rest, or an insert that's apart, has a loudness if, and only if, one of its blocks is above
+  -70. The figure itself, and that equally long blocks give the same gain however they're divided,
+  are only tested.
 - A chapter mark lands on the first kept sample at or after it, or is reported as dropped if there's
   none. Writing that position as a time, and the chapters' order, are only tested.
 
