@@ -47,7 +47,7 @@ pub fn Gains.at(self, position: Size) -> Decibels {
 
 // Each piece's blocks share its own length.
 spec fn levels_of(measured: [Finished<Measurement>]) -> [Measured] {
-  measured.map(each => Measured { samples: each.span.size(), levels: each.outcome })
+  measured.map(each => Measured { samples: each.span.end - each.span.start, levels: each.outcome })
 }
 
 spec fn levels_in(measured: [Finished<Measurement>], apart: Apart) -> [Measured] {
