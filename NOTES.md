@@ -1,7 +1,11 @@
 # Notes
 
 ## Open questions
-None.
+- What should `--name` do if something in `--out` already has that name? The ticket doesn't say. For
+  now the run is refused with exit code 2, before any helper is run, and what's there is left alone.
+  Using that folder could overwrite or remove another run's pieces, against rule 6. Even an empty
+  one is refused, since a run's folder is empty while it measures. So to master an episode again
+  under the same name, remove its folder first.
 
 ## Rules that must always hold
 1. After the overlaps are trimmed, every sample that I kept is in my episode exactly once and in
@@ -20,6 +24,9 @@ None.
    whatever timed out.
 9. An insert that's apart, as one whose `level` is "own" or "keep" is, shares no piece with anything
    else, even in an overlap. Its measurements affect no other gain, and no others affect its gain.
+10. Every file in a named run's joining list is in the folder that I named, directly inside `--out`.
+11. A name changes only where the pieces are. Their audio, the gains and the chapters are what they'd
+    be without it.
 
 ## Other rules
 - Cuts may overlap, and so may silences. One that's empty, or anything that's past the end of the
@@ -50,6 +57,8 @@ None.
   Anything that's still running then is killed, and the helper has failed.
 - A piece has to be a file. A folder of that name, or a link that leads elsewhere, fails the run.
 - SIGINT, SIGTERM and SIGHUP stop a run, and it cleans up. One that's killed outright, as by
-  SIGKILL, SIGQUIT or a second Ctrl-C, leaves its folder behind. No later run reads or removes it.
+  SIGKILL, SIGQUIT or a second Ctrl-C, leaves its folder behind. No later run reads or removes it, so its
+  name stays taken.
+- A run that fails removes its whole folder, with anything that was put there while it ran.
 - A run that's signaled as it prints has 2 seconds to finish that. If it does, it keeps its pieces,
   and still ends by the signal.
