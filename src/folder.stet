@@ -1,5 +1,6 @@
 // The folder for one run's pieces. Each run makes a new one, so it can't overwrite the pieces that
 // an earlier joining list names, or take another run's file for its own helper's.
+import file_details
 import io
 import system
 import uuid
@@ -14,8 +15,23 @@ pub fn Folder.create_in(parent: Setting) -> Folder {
 
   // The name is sent as JSON, which can't hold bytes that aren't UTF-8.
   if system.raw_name_bytes(name) != name.bytes { fail io.error("{parent}", :not_utf8) }
-  io.make_folders(path)
+  io.make_folders("{parent}")
+  make_new_folder(path)
   Folder { path, name }
+}
+
+// Fails if anything has that name. Making a folder is one step, so only one run can get it.
+fn make_new_folder(path: Path) {
+  file_details.make_folder(path, 0o777, durable: false)
+
+  // The sync is a step of its own, so that if it fails, the folder is known to be this run's.
+  io.sync_parent(path) catch e {
+    as_cleanup(() => io.remove(path, durable: false)) catch left {
+      Log.line("mastering: couldn't remove the run's folder: {left}")
+    }
+
+    fail e
+  }
 }
 
 // Returns the name by which the helper and the joining list know a piece's file.

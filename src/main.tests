@@ -561,6 +561,16 @@ test "if the joining list can't be printed, the run fails and removes its pieces
   })
 }
 
+test "if the disk fails as a run makes its folder, none is left behind" with scenarios {
+  with_tool(() => {
+    write_file("out/notes.txt", "mine")
+    syncs = each(0, 1)
+    main_host().edit_disk(disk => { disk.syncs_before_failure = syncs })
+    expect master_with("--helper good").exit_code == 2
+    expect names_in_out() == ["notes.txt"]
+  })
+}
+
 test "whatever fails, a joining list that's printed is right" with scenarios {
   with_tool(() => simulate(() => {
     result = master_with("--helper good --piece 30s --timeout 70s")
