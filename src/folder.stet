@@ -8,8 +8,20 @@ import ./span { Span }
 
 pub type Folder { path: Path, name: Text }
 
-pub fn Folder.create_in(parent: Setting) -> Folder {
-  run = "run-{uuid.v4(Random.bytes(16))}"
+// A name that the user chose for a run. It can't lead out of the folder that it's in.
+pub type RunName = Text
+  where is_run_name(it),
+    "has to be 1 to 64 ASCII letters, digits, '-', '_' or '.', and begin with a letter or a digit"
+
+fn is_run_name(text: Str) -> Bool {
+  1 <= text.size <= 64
+    and (text[0].is_letter() or text[0].is_digit())
+    and text.bytes.all(byte => byte.is_letter() or byte.is_digit() or byte is '-' | '_' | '.')
+}
+
+// Fails with :exists if the name is taken.
+pub fn Folder.create_in(parent: Setting, chosen: RunName?) -> Folder {
+  run = chosen else "run-{uuid.v4(Random.bytes(16))}"
   path: Path = "{parent}/{run}"
   name = "{parent.trim_suffix("/")}/{run}"
 

@@ -1,11 +1,11 @@
-// mastering JOB --helper PROGRAM --out FOLDER
+// mastering JOB --helper PROGRAM --out FOLDER [--name NAME]
 import cli
 import io
 import json
 import sockets
 import system
 import tasks
-import ./folder { Folder }
+import ./folder { Folder, RunName }
 import ./helper
 import ./job { Job }
 import ./loudness { Goal, Level }
@@ -21,11 +21,11 @@ claim before print(printed) {
 
 // A run only removes things by way of the folder that it made, and runs nothing but helpers.
 claim before Folder.remove(removed) {
-  any Folder.create_in(_) returned made { identical(made, removed) }
+  any Folder.create_in(_, _) returned made { identical(made, removed) }
 }
 
 claim before Folder.discard(from, _) {
-  any Folder.create_in(_) returned made { identical(made, from) }
+  any Folder.create_in(_, _) returned made { identical(made, from) }
 }
 
 claim never uses files except [
@@ -47,6 +47,7 @@ data Options {
   job_file: cli.File,
   helper: cli.Setting,        // the program, outside --out, that measures and processes a piece
   out: cli.File,              // where to make a folder for this run's pieces
+  name: RunName?,             // what to call that folder, which has to be new (random by default)
   jobs: Jobs = 4,             // how many helpers to run at once
   timeout: Positive = 10m,    // how long a helper may take before its piece is subdivided
   piece: Positive = 5m,       // about how much audio to put in a piece
@@ -60,6 +61,7 @@ Options is cli.Cli {
   job_file as "JOB"
   helper as "--helper PROGRAM"
   out as "-o --out FOLDER"
+  name as "--name NAME"
   jobs as "-j --jobs"
   loudness as "--loudness DB"
   peak_limit as "--peak-limit DB"
@@ -117,7 +119,7 @@ fn master_and_print(edits: Job, options: Options, output: Folder) -> u8 {
 fn run(options: Options) -> u8 {
   // A run either prints its joining list and keeps its pieces, or fails and tries to remove them.
   claim if result == 0 { print returned _ and Folder.remove never called }
-  claim after Folder.create_in(_) returned made { result == 0 or Folder.remove(made) called }
+  claim after Folder.create_in(_, _) returned made { result == 0 or Folder.remove(made) called }
 
   // What's mastered is the job that was read, with its names located from where it was read, and
   // with the target and the limit that were given.
@@ -134,7 +136,11 @@ fn run(options: Options) -> u8 {
     return complain(2, "{job_path}: its folder's name isn't UTF-8, so a helper can't be given it")
   }
 
-  output = Folder.create_in(options.out.setting()) catch e { return complain(2, "{e}") }
+  output = Folder.create_in(options.out.setting(), options.name) catch e {
+    advice = if e.reason is :exists { ", and --name has to be new in --out" } else { "" }
+    return complain(2, "{e}{advice}")
+  }
+
   exit_code = master_and_print(edits, options, output)
 
   // Pieces are of no use without their joining list.

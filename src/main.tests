@@ -492,6 +492,94 @@ test "two runs at once in one folder each get their own pieces" with scenarios {
   })
 }
 
+// Lists the pieces' files, once it's checked that they're all that `folder` holds.
+fn files_of(report: Report, folder: Str) -> List<Text> {
+  listed = report.pieces.map(piece => piece.file)
+  files = main_host().edit_disk(disk => disk.files.keys())
+  expect files.filter(file => file.starts_with("{folder}/")).sorted() == listed.sorted()
+  listed
+}
+
+test "a named run's pieces are in the folder of that name" with scenarios {
+  with_tool(() => {
+    lists = `"cuts":[{"start":40,"end":60}],"chapters":[{"at":50,"title":"News"}]`
+    report = master_passages(220, lists, [passage("take.wav", -26, -12)], "--name ep12")
+    expect files_of(report, "out/ep12") == ["out/ep12/0-100.wav", "out/ep12/100-200.wav"]
+    expect orders_of(report) == "0-100:0,10@10.00;100-200:10,0@10.00;"
+    expect report.chapters.map(chapter => chapter.time) == ["00:00:04.000"]
+    expect names_in_out() == ["ep12"]
+  })
+}
+
+test "a name is used as it's typed, beside another episode's folder" with scenarios {
+  job = `{"sample_rate":10,"recording":{"file":"take.wav","samples":120},`
+    + `"inserts":[{"at":0,"file":"intro.wav","samples":30,"level":"keep"},`
+    + `{"at":70,"file":"ad.wav","samples":40,"level":"own","target":-18}],`
+    + `"chapters":[{"at":70,"title":"Part two"}]}`
+  passages = [
+    passage("ep13/take.wav", -24, -7),
+    passage("ep13/intro.wav", -14, -1.5),
+    passage("ep13/ad.wav", -12, -3),
+  ]
+  with_tool(() => {
+    write_file("pieces/ep12/0-100.wav", "another episode")
+    write_file("ep13/job.json", job)
+    write_file("passages.json", json.encode(passages))
+    name = "2027-01-07_Ep13.v2"
+    report = report_of(run_command("ep13/job.json --helper by-file --out pieces/ --name {name}"))
+    expect files_of(report, "pieces/{name}")
+      == ["0-30", "30-100", "100-140", "140-190"].map(kept => "pieces/{name}/{kept}.wav")
+    expect orders_of(report) == "0-30:0,0@0.00;30-100:0,0@6.00;100-140:0,0@-6.00;140-190:0,0@6.00;"
+    expect report.chapters.map(chapter => chapter.at) == [140]
+    expect read_file("pieces/ep12/0-100.wav") == "another episode"
+  })
+}
+
+const longest_name = "9" + "Ab_-.".repeat(12) + "xyz"
+
+test "a name may have 1 to 64 characters, and holds the halves of a piece too" with scenarios {
+  name = each("7", longest_name)
+  with_tool(() => {
+    write_file("job.json", `{"sample_rate":10,"recording":{"file":"take.wav","samples":120}}`)
+    result = run_command("job.json --helper good --out show/pieces --name {name} --timeout 200s")
+    folder = "show/pieces/{name}"
+    expect files_of(report_of(result), folder) == ["{folder}/0-60.wav", "{folder}/60-120.wav"]
+  })
+}
+
+test "any other name is refused before a helper is run or a folder is made" with scenarios {
+  name =
+    each("", ".", "..", "season2/ep12", "ep12/", "/a", ".a", "-a", "_a", "é", longest_name + "z")
+  with_tool(() => {
+    result = master_with("--helper good --name={name}")
+    expect result.exit_code == 2 and result.stdout == "" and result.stderr.contains("--name")
+    expect Activity.most() == 0 and not main_host().edit_disk(disk => disk.is_folder("out"))
+  })
+}
+
+test "a name changes nothing but where the pieces are" (
+  sketch: Sketch,
+  piece: model.Extent,
+  readings: model.Readings,
+) with scenarios {
+  edits = sketch.job()
+  if model.episode(edits).is_empty() { return }
+  options = "--helper block-meter --piece {3 * piece}s --timeout 20s"
+  with_tool(() => {
+    write_file("job.json", json.encode(edits))
+    write_file("readings.json", json.encode(readings))
+    unnamed = master_with(options)
+    named = master_with("{options} --name ep12")
+    (random_folder, _) = report_of(unnamed).pieces[0].file.cut_last('/')
+    expect random_folder.starts_with("out/run-")
+    expect named
+      == CommandResult { ..unnamed, stdout: unnamed.stdout.replace(random_folder, "out/ep12") }
+    for file in files_of(report_of(named), "out/ep12") {
+      expect read_file(file) == read_file(file.replace("out/ep12", random_folder))
+    }
+  })
+}
+
 test "there's no joining list if a piece is short or missing" with scenarios {
   with_tool(() => {
     prefix = "couldn't process samples 0 to 85 of the episode: the helper wrote"

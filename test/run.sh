@@ -23,6 +23,7 @@ expect_text err 'no such file or folder'
 
 expect_exit 0 "$PROGRAM" --help
 expect_text out usage
+expect_text out '--name NAME'
 
 echo '{"sample_rate":1,"recording":{"file":"take.wav","samples":1200}}' > job.json
 
@@ -53,6 +54,19 @@ for pipe in /dev/stdin /dev/fd/0 /proc/self/fd/0; do
     "inserts":[{"at":0,"file":"../intro.wav","samples":5}]}' |
     expect_exit 1 "$PROGRAM" $pipe --helper ./tells --out pieces
   expect_text err '[{"file":"../intro.wav","start":0,"end":5},{"file":"take.wav",'
+done
+
+# The helper is told to write in the named folder. This one measures first, and then tells.
+printf '#!/bin/sh\n[ "$1" = measure ] || exec ./tells\ncat levels\n' > tells-later
+echo '{"loudness":-26,"peak":-12}' > levels
+chmod +x tells-later
+expect_exit 1 "$PROGRAM" job.json --helper ./tells-later --out pieces --name 7 --piece 1h
+expect_text err '"output":"pieces/7/0-1200.wav"'
+
+for name in '' -a 'ep 12' "$(printf 'bad\377')"; do
+  expect_exit 2 "$PROGRAM" job.json --helper ./tells --out unmade --name "$name"
+  expect_text err --name
+  test ! -e unmade
 done
 
 # A helper that prints without end is stopped.
