@@ -580,6 +580,61 @@ test "a name changes nothing but where the pieces are" (
   })
 }
 
+const name_is_taken = `"out/ep12": it already exists, and --name has to be new in --out`
+
+test "a name that's taken is refused, and the earlier run's pieces are kept" with scenarios {
+  // One would overwrite the pieces, and the other would remove them as it failed.
+  second_helper = each("good", "broken")
+  with_tool(() => {
+    earlier = report_of(master_with("--helper good --name ep12"))
+    expect master_with("--helper {second_helper} --name ep12 --loudness -30")
+      == failure(2, name_is_taken)
+    expect joined(earlier) == sample_episode()
+  })
+}
+
+test "of several runs at once with one name, only the first gets it" with scenarios {
+  // The first is measuring at 10 s, when its folder is still empty, and is processing at 50 s.
+  delay = each(0s, 10s, 50s)
+  with_tool(() => {
+    command = "job.json --out out --helper good --name ep12 --piece 10s"
+    first = start_command(command)
+    wait(delay)
+    runs = [first, start_command("{command} --loudness -30"), start_command("{command} -j 1")]
+    expect runs.map(each => each.wait_for_exit(1h)) == [0, 2, 2]
+    report = report_of(CommandResult { stdout: runs[0].stdout() })
+    expect report.gain_db == 2 and joined(report) == sample_episode()
+  })
+}
+
+test "whatever fails, two runs with one name never both have it" with scenarios {
+  with_tool(() => simulate(() => {
+    command = "job.json --out out --helper good --name ep12"
+    runs = [start_command(command), start_command("{command} --loudness -30")]
+    exit_codes = runs.map(each => each.wait_for_exit(1h))
+    expect exit_codes != [0, 0]
+    if exit_codes.find(0) is some(winner) {
+      expect joined(report_of(CommandResult { stdout: runs[winner].stdout() })) == sample_episode()
+    }
+  }))
+}
+
+test "a named run that fails or is stopped frees its name, and no other" with scenarios {
+  with_tool(() => {
+    earlier = report_of(master_with("--helper good --name ep1"))
+    expect master_with("--helper short --name ep12").exit_code == 1
+    expect names_in_out() == ["ep1"]
+
+    process = start_command("job.json --out out --helper good --name ep12 --piece 10s")
+    wait(50s)
+    process.signal(:int)
+    expect process.wait_for_exit(5s) == 130 and names_in_out() == ["ep1"]
+
+    expect joined(report_of(master_with("--helper good --name ep12"))) == sample_episode()
+    expect joined(earlier) == sample_episode()
+  })
+}
+
 test "there's no joining list if a piece is short or missing" with scenarios {
   with_tool(() => {
     prefix = "couldn't process samples 0 to 85 of the episode: the helper wrote"
