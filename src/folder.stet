@@ -14,6 +14,10 @@ pub type RunName = Text
     "has to be 1 to 64 ASCII letters, digits, '-', '_' or '.', and begin with a letter or a digit"
 
 fn is_run_name(text: Str) -> Bool {
+  claim if result {
+    text != "" and text != "." and text != ".." and not text.bytes.has('/')
+  }
+
   1 <= text.size <= 64
     and (text[0].is_letter() or text[0].is_digit())
     and text.bytes.all(byte => byte.is_letter() or byte.is_digit() or byte is '-' | '_' | '.')
@@ -21,6 +25,17 @@ fn is_run_name(text: Str) -> Bool {
 
 // Fails with :exists if the name is taken.
 pub fn Folder.create_in(parent: Setting, chosen: RunName?) -> Folder {
+  // This very call made the folder, so it's no other run's.
+  claim if succeeds {
+    any file_details.make_folder(made, _, _) returned _ { identical(made, result.path) }
+  }
+
+  // If it fails after making the folder, it tries to remove that, and it removes nothing else.
+  claim after file_details.make_folder(made, _, _) returned _ { succeeds or io.remove(made) called }
+  claim before io.remove(removed, _) {
+    any file_details.make_folder(made, _, _) returned _ { identical(made, removed) }
+  }
+
   run = chosen else "run-{uuid.v4(Random.bytes(16))}"
   path: Path = "{parent}/{run}"
   name = "{parent.trim_suffix("/")}/{run}"
@@ -48,6 +63,11 @@ fn make_new_folder(path: Path) {
 
 // Returns the name by which the helper and the joining list know a piece's file.
 pub fn Folder.name_for(self, kept: Span) -> Text { "{@name}/{file_name(kept)}" }
+
+// Whether `file` is the name of a piece that's directly inside it.
+pub spec fn Folder.is_parent_of(self, file: Str) -> Bool {
+  any kept: Span { file == "{@name}/{kept.start}-{kept.end}.wav" }
+}
 
 pub fn Folder.has(self, kept: Span) -> Bool {
   claim if succeeds and result {

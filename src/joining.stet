@@ -45,6 +45,7 @@ pub spec fn is_seamless(joins: [Join], size: Int) -> Bool {
 
 pub fn list(processed: [Piece], chosen: Gains, output: Folder) -> List<Join> {
   claim describes(result, processed, output)
+  claim every join in result { output.is_parent_of(join.file) }
   claim every join in result { join.gain_db == chosen.at(join.at) }
   claim every episode: Timeline {
     if pieces.join_up(processed, episode) { is_seamless(result, episode.size) }

@@ -129,6 +129,16 @@ fn run(options: Options) -> u8 {
       and settings.goal.loudness == options.loudness
   }
 
+  // Every file in a named run's joining list is in the folder of that name, directly inside --out.
+  claim before print(report) {
+    if options.name is some(name) {
+      out = options.out.setting().trim_suffix("/")
+      every join in report.pieces {
+        any kept: Span { join.file == "{out}/{name}/{kept.start}-{kept.end}.wav" }
+      }
+    }
+  }
+
   source = io.read(options.job_file.path()) catch e { return complain(2, "{e}") }
   job_path = options.job_file.text()
   written = job.parse(source) catch e { return complain(2, "{job_path}: {e}") }

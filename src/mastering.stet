@@ -82,6 +82,10 @@ pub fn master(edits: Job, settings: Settings, output: Folder) -> Report {
   }
 
   claim if succeeds {
+    every join in result.pieces { output.is_parent_of(join.file) }
+  }
+
+  claim if succeeds {
     result.samples == edited.size and result.sample_rate == edits.sample_rate
   }
 
