@@ -71,11 +71,14 @@ with open("job.json", "w") as file:
     json.dump(job, file)
 
 answer_with(750)
-options = "job.json --helper ./helper --out pieces"
+name = "x" * 64
+options = f"job.json --helper ./helper --out pieces --name {name}"
 report = json.loads(subprocess.check_output([os.environ["PROGRAM"], *options.split()]))
 apart = range(4000, report["samples"], 100 * (STEP - 700))
 assert [each["at"] for each in report["leveled_inserts"]] == list(apart)
 assert len(report["pieces"]) == 2 * len(apart) + 1
+files = [f"pieces/{name}/{file}" for file in os.listdir(f"pieces/{name}")]
+assert sorted(files) == sorted(piece["file"] for piece in report["pieces"])
 
 position = 0
 for piece in report["pieces"]:
