@@ -25,8 +25,8 @@
 9. An insert that's apart, as one whose `level` is "own" or "keep" is, shares no piece with anything
    else, even in an overlap. Its measurements affect no other gain, and no others affect its gain.
 10. Every file in a named run's joining list is in the folder that I named, directly inside `--out`.
-11. A name changes only where the pieces are. Their audio, the gains and the chapters are what they'd
-    be without it.
+11. A name changes only where the pieces are. Their audio, the gains and the chapters are what
+    they'd be without it.
 
 ## Other rules
 - Cuts may overlap, and so may silences. One that's empty, or anything that's past the end of the

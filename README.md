@@ -35,11 +35,16 @@ followed by the name. Nothing is tidied or looked up, so `../intro.wav` in ep2/j
 has no `/` or is piped in, which means that it's `/dev/stdin` or begins with `/dev/fd/` or
 `/proc/self/fd/`. `--helper` and `--out` start from the working folder.
 
-    tmp/main job.json --helper example/helper.py --out pieces --piece 30s > episode.json
+    tmp/main job.json --helper example/helper.py --out pieces --name ep12 --piece 30s > episode.json
 
 `--help` lists the other options, such as `--jobs`, `--timeout`, `--overlap`, `--loudness` and
 `--peak-limit`. Each run writes its pieces in a new folder inside `--out`. The helper can't be
 anywhere inside `--out`, so `--out .` won't do if it's below the working folder.
+
+`--name` names that folder, which otherwise gets a random name that begins with `run-`. A name has 1
+to 64 ASCII letters, digits, `-`, `_` or `.`, and begins with a letter or a digit. If anything in
+`--out` already has that name, even an empty folder, the run is refused and leaves it alone. So to
+master an episode again under the same name, remove its folder first.
 
 The output is like this:
 
@@ -54,11 +59,11 @@ The output is like this:
      "loudness": -12.00, "peak": -3.00, "gain_db": -6.00, "limited_by_peak": false}
   ],
   "pieces": [
-    {"file": "pieces/run-…/0-16000.wav", "at": 0, "samples": 16000, "trim_start": 0, "trim_end": 0, "gain_db": 0.00},
-    {"file": "pieces/run-…/16000-248000.wav", "at": 16000, "samples": 240000, "trim_start": 0, "trim_end": 8000, "gain_db": 7.32},
-    {"file": "pieces/run-…/248000-416000.wav", "at": 248000, "samples": 176000, "trim_start": 8000, "trim_end": 0, "gain_db": 7.32},
-    {"file": "pieces/run-…/416000-496000.wav", "at": 416000, "samples": 80000, "trim_start": 0, "trim_end": 0, "gain_db": -6.00},
-    {"file": "pieces/run-…/496000-536000.wav", "at": 496000, "samples": 40000, "trim_start": 0, "trim_end": 0, "gain_db": 7.32}
+    {"file": "pieces/ep12/0-16000.wav", "at": 0, "samples": 16000, "trim_start": 0, "trim_end": 0, "gain_db": 0.00},
+    {"file": "pieces/ep12/16000-248000.wav", "at": 16000, "samples": 240000, "trim_start": 0, "trim_end": 8000, "gain_db": 7.32},
+    {"file": "pieces/ep12/248000-416000.wav", "at": 248000, "samples": 176000, "trim_start": 8000, "trim_end": 0, "gain_db": 7.32},
+    {"file": "pieces/ep12/416000-496000.wav", "at": 416000, "samples": 80000, "trim_start": 0, "trim_end": 0, "gain_db": -6.00},
+    {"file": "pieces/ep12/496000-536000.wav", "at": 496000, "samples": 40000, "trim_start": 0, "trim_end": 0, "gain_db": 7.32}
   ],
   "chapters": [{"at": 96000, "time": "00:00:12.000", "title": "News"}],
   "dropped_chapters": []
@@ -69,8 +74,8 @@ To join the episode, take the pieces in order, and drop `trim_start` samples fro
 and `trim_end` from its end. Here `at` counts samples of the episode, and `loudness` and `peak` are
 from before the gain.
 
-It exits with 1 if the work failed, 2 for a wrong job or option, and 3 if the output was lost. A run
-that fails or is interrupted removes its pieces.
+It exits with 1 if the work failed, 2 for a wrong job or option or a name that's taken, and 3 if the
+output was lost. A run that fails or is interrupted removes its folder, so the name is free again.
 
 ## Leveling an insert apart
 An insert may have a `level`:
@@ -143,6 +148,9 @@ they finish. That a run does succeed is only tested.
 - The joining list describes the very pieces that were ordered from the helper. Once they're
   trimmed, they play that timeline sample for sample, each from its listed position, and no two
   share a file name.
+- Each file in a named run's joining list is listed as `--out`, then the name, then the piece's own
+  name. A name can't have a `/`, or be `.` or `..`. Which other names are refused, and that a name
+  changes no audio, gain or chapter, are only tested.
 - A piece is only listed if the helper exited with 0 and answered with the ordered length, and a
   file was then found. Only a piece that timed out has its file removed. That the right name is
   looked up or removed is only tested.
@@ -168,7 +176,8 @@ they finish. That a run does succeed is only tested.
 
 A run only counts as a success once its output has been written, and then it doesn't remove its
 folder. One that fails after making its folder tries to remove it, unless it panics, and no run asks
-to remove any other. The exit codes, that the folder is a new one, and that it's really gone
+to remove any other. A run only uses a folder that it made itself, by a call that fails if the name
+is taken. The exit codes, that this is the folder which the report names, and that it's really gone
 afterward are only tested.
 
 ## What's only tested or checked
@@ -176,8 +185,8 @@ The proofs stop at JSON. Reading the job and the helper's answers, rounding thei
 block of a piece that has none, putting each clip's file name in a request, sending the requests and
 writing the report are tested. So are the options, the choice of silences, the limit on helpers,
 timeouts, signals and stopping the helpers. The tests compare whole runs with a model that works a
-sample at a time, inject faults, join real WAV files, run one job from several folders, and look for
-real processes left behind.
+sample at a time, inject faults, join real WAV files, run one job from several folders, race runs for
+one name, and look for real processes left behind.
 
 A proof can't follow the queues between the workers and the schedule. So every run checks that the
 pieces which the workers finished are exactly those in the schedule, and would panic if they

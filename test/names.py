@@ -58,7 +58,8 @@ for attempt in range(10):
     assert [code for code, _, _ in ended] == [0] + [2] * 7, ended
     assert all("--name" in stderr for _, _, stderr in ended[1:]), ended
     pieces = json.loads(ended[0][1])["pieces"]
-    assert [piece["file"] for piece in pieces] == [f"{out}/ep12/0-300.wav", f"{out}/ep12/300-600.wav"]
+    files = [f"{out}/ep12/0-300.wav", f"{out}/ep12/300-600.wav"]
+    assert [piece["file"] for piece in pieces] == files
     for piece in pieces:
         with open(piece["file"]) as file:
             assert json.load(file)["gain_db"] == piece["gain_db"], piece
