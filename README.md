@@ -44,7 +44,7 @@ anywhere inside `--out`, so `--out .` won't do if it's below the working folder.
 `--name` names that folder, which otherwise gets a random name that begins with `run-`. A name has 1
 to 64 ASCII letters, digits, `-`, `_` or `.`, and begins with a letter or a digit. If anything in
 `--out` already has that name, even an empty folder, the run is refused and leaves it alone. So to
-master an episode again under the same name, remove its folder first.
+master an episode again under the same name, let the earlier run end, and then remove its folder.
 
 The output is like this:
 
@@ -138,33 +138,33 @@ power cut just after a run can leave a joining list whose pieces are incomplete.
 
 ## What's proved
 These hold for the report of any run that succeeds, whichever pieces time out and in whatever order
-they finish. That a run does succeed is only tested.
+they finish. That a run does succeed is only tested. The program never reads audio, so it takes on
+trust the lengths in your job, the helper's measurements and what's in each piece's file.
 
-- The job that's mastered is the one that was read. The rule for file names is applied to the
-  recording and every insert, and nothing else changes. What that rule makes of a name is only
-  tested.
-- The timeline plays each sample that isn't cut exactly once and in order, and none that is. Each
+- Your job is mastered just as it was read, with the rule for file names applied to the recording
+  and every insert. That the rule gives the right name is only tested.
+- The episode has each sample that isn't cut exactly once and in order, and none that is. Each
   insert plays once, whole and at its place. The order of inserts at one place is only tested.
 - The joining list describes the very pieces that were ordered from the helper. Once they're
-  trimmed, they play that timeline sample for sample, each from its listed position, and no two
-  share a file name.
+  trimmed, they play the episode sample for sample, each from its listed position, and no two share
+  a file name.
 - Each file in a named run's joining list is listed as `--out`, then the name, then the piece's own
   name. A name can't have a `/`, or be `.` or `..`. Which other names are refused, and that a name
   changes no audio, gain or chapter, are only tested.
 - A piece is only listed if the helper exited with 0 and answered with the ordered length, and a
-  file was then found. Only a piece that timed out has its file removed. That the right name is
-  looked up or removed is only tested.
+  file was found just afterward. The run only removes a piece's file if that piece timed out. That
+  the right name is looked up or removed is only tested.
 - No piece is processed until every sample is in a measured piece, and each measurement counts for
   the piece that it was made of, at that piece's length.
-- An insert that's apart shares no piece with anything else, even in an overlap. The first division
-  is proved to keep it apart. That the halves of a piece stay in its stretch is checked on every
-  call. Where the seams fall inside a stretch is only tested.
+- An insert that's apart shares no piece with anything else, even in an overlap. For the halves of a
+  piece that timed out, that's checked on every call, and not proved. Where the seams fall inside a
+  stretch is only tested.
 - `leveled_inserts` has just the inserts that are apart, in playing order. The levels and gain of
   each are chosen from all of its own pieces and no others, and so are those of the rest.
 - Every piece is ordered with the `gain_db` that's listed for it, which is its insert's if that's
   apart, and otherwise the report's.
-- No peak that was read from a helper is put past the limit in any file that has some of that piece,
-  even if the loudness leaves the piece out. Each `peak` is the highest of its own pieces'.
+- No gain puts a measured peak past the limit, even a peak in an overlap, or in a piece that the
+  loudness leaves out. Each `peak` in the report is the highest of its own pieces'.
 - Each gain brings its `loudness` to its target, unless that would put a peak past the limit, and
   then it puts that peak at the limit and says `limited_by_peak`. What's kept, or has no loudness,
   is only changed to bring a peak down to the limit.
@@ -174,11 +174,15 @@ they finish. That a run does succeed is only tested.
 - A chapter mark lands on the first kept sample at or after it, or is reported as dropped if there's
   none. Writing that position as a time, and the chapters' order, are only tested.
 
-A run only counts as a success once its output has been written, and then it doesn't remove its
-folder. One that fails after making its folder tries to remove it, unless it panics, and no run asks
-to remove any other. A run only uses a folder that it made itself, by a call that fails if the name
-is taken. The exit codes, that this is the folder which the report names, and that it's really gone
-afterward are only tested.
+A run starts by making a new folder, and is refused if the name is taken. It only succeeds once its
+output has been written, and then it keeps the folder. If it fails, it tries to remove the folder,
+unless it panics. The exit codes, that this is the folder which the report names, and that it's
+really gone after a failure are only tested.
+
+It isn't proved that runs leave each other's pieces alone, and REVIEWS.md shows two ways in which
+they don't. A run writes in whichever folder has its name at the time, and if it fails, removes
+everything there. So while a run is going, don't remove its folder to reuse the name, or put another
+run's `--out` inside it.
 
 ## What's only tested or checked
 The proofs stop at JSON. Reading the job and the helper's answers, rounding their levels, making one
@@ -191,5 +195,3 @@ one name, and look for real processes left behind.
 A proof can't follow the queues between the workers and the schedule. So every run checks that the
 pieces which the workers finished are exactly those in the schedule, and would panic if they
 weren't.
-
-What's in a piece's file, and the measurements, are taken on trust.
