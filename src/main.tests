@@ -635,6 +635,32 @@ test "a named run that fails or is stopped frees its name, and no other" with sc
   })
 }
 
+// Does what the user might do to the disk while a run is going.
+fn as_user<E>(change: fn() fails E) {
+  main_host().run_function(() => change() catch _ { panic("the user's change failed") })
+}
+
+// It measures for about 20 s, and processes for 60 s more.
+const slow_ep12 = "job.json --out out --name ep12 --piece 10s --helper good --loudness -30"
+
+// It has the same file names and another gain, and is done in about 12 s.
+const quick_ep12 = "job.json --out out --name ep12 --piece 10s --helper quick --jobs 12"
+
+test "a run whose name is used again neither overwrites nor removes the new pieces" with scenarios {
+  is_stopped = each(false, true)
+  with_tool(() => {
+    first = start_command(slow_ep12)
+    wait(1s)
+    as_user(() => io.remove_tree("out/ep12"))
+    second = report_of(run_command(quick_ep12))
+    if is_stopped { first.signal(:term) }
+    exit_code = first.wait_for_exit(1h)
+    expect joined(second) == sample_episode()
+    expect exit_code == (if is_stopped { 143 } else { 1 }) and first.stdout() == ""
+    expect names_in_out() == ["ep12"]
+  })
+}
+
 test "there's no joining list if a piece is short or missing" with scenarios {
   with_tool(() => {
     prefix = "couldn't process samples 0 to 85 of the episode: the helper wrote"
