@@ -1,7 +1,9 @@
 // These tests run the real main on a simulated machine.
+import file_details
 import server/scenarios {
   CommandResult, main_host, read_file, run_command, start_command, wait, write_file,
 }
+import sim
 import unix { SignalKind }
 import ./activity { Activity, Counts }
 import ./fake_helper { Passage, Written }
@@ -658,6 +660,106 @@ test "a run whose name is used again neither overwrites nor removes the new piec
     expect joined(second) == sample_episode()
     expect exit_code == (if is_stopped { 143 } else { 1 }) and first.stdout() == ""
     expect names_in_out() == ["ep12"]
+  })
+}
+
+// Every file below a folder, with its contents.
+fn contents_of(folder: Str) -> Map<Text, List<u8>> {
+  var files = main_host().edit_disk(disk => copy disk.files)
+  files.retain((name, _) => name.starts_with("{folder}/"))
+  files
+}
+
+// The ways in which out/ep12 can stop being the folder that a run made.
+type Loss = removed | moved | linked | copied | out_removed | out_moved
+
+fn lose_folder(loss: Loss) {
+  as_user(() => match loss {
+    :removed => io.remove_tree("out/ep12")
+    :moved | :linked | :copied => io.rename("out/ep12", "out/moved")
+    :out_removed => io.remove_tree("out")
+    :out_moved => io.rename("out", "moved")
+  })
+
+  if loss is :linked {
+    as_user(() => file_details.make_symlink("moved", "out/ep12"))
+  }
+
+  if loss is :copied {
+    as_user(() => io.make_folders("out/ep12"))
+    for name, bytes in contents_of("out/moved") { write_file(name.replace("moved", "ep12"), bytes) }
+  }
+}
+
+type Second = Int where 1 <= it <= 70
+
+test "however and whenever a run loses its folder, it fails, and changes nothing under that name" (
+  loss: Loss,
+  at: Second,
+  is_reused: Bool,
+  stopped_after: Second?,
+) with scenarios {
+  with_tool(() => {
+    first = start_command(slow_ep12)
+    wait(1s * at)
+    lose_folder(loss)
+    left = contents_of("out/ep12")
+    second = if is_reused and loss is not :linked | :copied {
+      some(start_command(quick_ep12))
+    } else {
+      none
+    }
+
+    is_stopped = stopped_after is some(seconds) and first.wait_for_exit(1s * seconds) is none
+    if is_stopped { first.signal(:term) }
+    expect first.wait_for_exit(1h) == (if is_stopped { 143 } else { 1 }) and first.stdout() == ""
+    expect contents_of("moved").is_empty() and contents_of("out/moved").is_empty()
+    if second is some(process) {
+      expect process.wait_for_exit(1h) == 0
+      report = report_of(CommandResult { stdout: process.stdout() })
+      expect joined(report) == sample_episode() and files_in_out().size == report.pieces.size
+      expect names_in_out().filter(name => name != "moved") == ["ep12"]
+    } else {
+      expect contents_of("out") == left
+    }
+  })
+}
+
+test "a name may be used again between any two of a run's file operations" with scenarios {
+  helper_name = each("good", "short")
+  operation = each(1..=80)
+  with_tool(() => {
+    (result, removed) = sim.pause_at_file_operation(
+      operation,
+      1m,
+      () => master_with("--helper {helper_name} --name ep12"),
+      _ => {
+        had = contents_of("out/ep12")
+        as_user(() => io.remove_tree("out/ep12"))
+        write_file("out/ep12/0-85.wav", "new")
+        had
+      },
+    )
+
+    // So no operation was left out.
+    if operation == 80 { expect removed is none }
+    pieces = removed else return
+    expect files_in_out() == ["out/ep12/0-85.wav"] and read_file("out/ep12/0-85.wav") == "new"
+    expect names_in_out() == ["ep12"]
+
+    // It can only succeed if it was done before its folder was removed.
+    expect result.stdout == "" or pieces.has("out/ep12/0-85.wav")
+  })
+}
+
+test "a piece that the helper synced survives a power cut, and nothing else is left"
+    with scenarios {
+  with_tool(() => {
+    report = report_of(master_with("--helper good --name ep12 --piece 30s --timeout 70s"))
+    losses = each(0..10)
+    main_host().edit_disk(disk => disk.restart(losses))
+    expect joined(report) == sample_episode() and names_in_out() == ["ep12"]
+    expect files_in_out().size == report.pieces.size
   })
 }
 
