@@ -1,12 +1,5 @@
 # Notes
 
-## Open questions
-- What should `--name` do if something in `--out` already has that name? The ticket doesn't say. For
-  now the run is refused with exit code 2, before any helper is run, and what's there is left alone.
-  Using that folder could overwrite or remove another run's pieces, against rule 6. Even an empty
-  one is refused, since a run's folder is empty while it measures. So to master an episode again
-  under the same name, remove its folder first.
-
 ## Rules that must always hold
 1. After the overlaps are trimmed, every sample that I kept is in my episode exactly once and in
    order, and nothing that I cut is, however the pieces were subdivided.
@@ -16,7 +9,8 @@
 4. No piece is processed until the whole episode has been measured. All of the rest, which is
    everything but the inserts that are apart, gets one gain, whatever timed out.
 5. I only get a joining list if every piece in it was finished, at the length that was ordered.
-6. A run that fails or is stopped leaves no helper running, and no run harms another's pieces.
+6. A run that fails or is stopped leaves no helper running. No run, nor any of its helpers, harms
+   another run's pieces, whichever starts or ends first, and however it ends.
 7. A job whose names are relative masters the files beside it, whichever folder I run it from. A JOB
    only counts as piped in, and has no folder, if it's `/dev/stdin` or begins with `/dev/fd/` or
    `/proc/self/fd/`.
@@ -50,15 +44,19 @@
   a peak is past the limit.
 - A helper that fails isn't tried again within the run. Any failure but a timeout ends the run.
 - A helper inside `--out` is refused. The limits in package.stet aren't to be loosened to allow it.
-- Syncing a piece to disk is the helper's job. The program doesn't do it before printing the list.
+- Syncing a piece's contents to disk is the helper's job. The program only syncs the names.
 - A helper that's stopped gets SIGTERM, and SIGKILL a second later, with all that it started. One
   that prints more than 1 MiB has failed, with blocks or without. Its errors are passed on.
 - What a helper started has 5 seconds to end after the helper does, which counts toward `--timeout`.
   Anything that's still running then is killed, and the helper has failed.
-- A piece has to be a file. A folder of that name, or a link that leads elsewhere, fails the run.
+- A piece has to be a file. A folder of that name, or a link, fails the run.
+- A run notices that its folder has lost its name when a piece is finished, so it may go on measuring
+  until then. A link to the folder, put in its place, doesn't count as the folder.
+- A run whose folder was moved cleans up inside it, but leaves the folder where it was put.
+- If the work folder can't be removed, the run warns, and can still succeed.
 - SIGINT, SIGTERM and SIGHUP stop a run, and it cleans up. One that's killed outright, as by
-  SIGKILL, SIGQUIT or a second Ctrl-C, leaves its folder behind. No later run reads or removes it, so its
-  name stays taken.
+  SIGKILL, SIGQUIT or a second Ctrl-C, leaves its folder and its work folder behind. No later run
+  reads or removes them, so its name stays taken.
 - A run that fails removes its whole folder, with anything that was put there while it ran.
 - A run that's signaled as it prints has 2 seconds to finish that. If it does, it keeps its pieces,
   and still ends by the signal.

@@ -44,7 +44,12 @@ anywhere inside `--out`, so `--out .` won't do if it's below the working folder.
 `--name` names that folder, which otherwise gets a random name that begins with `run-`. A name has 1
 to 64 ASCII letters, digits, `-`, `_` or `.`, and begins with a letter or a digit. If anything in
 `--out` already has that name, even an empty folder, the run is refused and leaves it alone. So to
-master an episode again under the same name, let the earlier run end, and then remove its folder.
+master an episode again under the same name, remove or move its folder. If the earlier run is still
+going, it then fails, and neither it nor its helpers touch the folder that now has the name.
+
+Helpers write in a hidden *work folder* beside the run's, such as `pieces/.work-ep12-` and a random
+id, and each piece is moved from there once it's finished. A run removes its work folder as it ends,
+with anything else that the helpers left in it. One that's killed outright leaves it for you to remove.
 
 The output is like this:
 
@@ -133,8 +138,10 @@ and can open each `file` from there.
 stretch between the trims, such as every 400 ms. Make them equally long. The whole answer has to fit
 in 1 MiB, so print two decimal places, which are all that's used.
 
-Syncing a piece to disk is the helper's job. Sync the file and its folder before you answer, or a
-power cut just after a run can leave a joining list whose pieces are incomplete.
+`output` is in the work folder, under the file name that the piece will be listed with.
+
+Syncing a piece to disk is the helper's job. Sync the file before you answer, or a power cut just
+after a run can leave a joining list whose pieces are incomplete. The program syncs the names.
 
 ## What's proved
 These hold for the report of any run that succeeds, whichever pieces time out and in whatever order
@@ -179,10 +186,9 @@ output has been written, and then it keeps the folder. If it fails, it tries to 
 unless it panics. The exit codes, that this is the folder which the report names, and that it's
 really gone after a failure are only tested.
 
-It isn't proved that runs leave each other's pieces alone, and REVIEWS.md shows two ways in which
-they don't. A run writes in whichever folder has its name at the time, and if it fails, removes
-everything there. So while a run is going, don't remove its folder to reuse the name, or put another
-run's `--out` inside it.
+A helper is only ever given an `output` in the work folder. That runs leave each other's pieces
+alone is only tested. A run that fails removes everything in its folder, so don't put another run's
+`--out` inside one that's going.
 
 ## What's only tested or checked
 The proofs stop at JSON. Reading the job and the helper's answers, rounding their levels, making one

@@ -1,12 +1,22 @@
 // The folder for one run's pieces. Each run makes a new one, so it can't overwrite the pieces that
 // an earlier joining list names, or take another run's file for its own helper's.
+//
+// The user may give the folder's name to another run at any time. So the folder is kept open, and
+// what's in it is only reached that way. A helper has to be given a path, and may outlive the run,
+// so it writes in a work folder beside this one, whose name is never used again.
 import file_details
 import io
 import system
 import uuid
 import ./span { Span }
 
-pub type Folder { path: Path, name: Text }
+pub type Folder { own: Place, work: Place }
+
+// An open folder, with the path that it was given, and that path as JSON has it.
+data Place { opened: io.Folder, path: Path, name: Text }
+
+// The run's folder no longer has its name.
+pub data Lost { name: Text }
 
 // A name that the user chose for a run. It can't lead out of the folder that it's in.
 pub type RunName = Text
@@ -25,64 +35,148 @@ fn is_run_name(text: Str) -> Bool {
 
 // Fails with :exists if the name is taken.
 pub fn Folder.create_in(parent: Setting, chosen: RunName?) -> Folder {
-  // This very call made the folder, so it's no other run's.
+  // This very call made the work folder, and took a name that was free, so they're no other run's.
   claim if succeeds {
-    any file_details.make_folder(made, _, _) returned _ { identical(made, result.path) }
+    (any file_details.make_folder(made, _, _) returned _ { identical(made, result.work.path) })
+      and any io.rename_new(_, taken, _) returned _ { identical(taken, result.own.path) }
   }
 
-  // If it fails after making the folder, it tries to remove that, and it removes nothing else.
-  claim after file_details.make_folder(made, _, _) returned _ { succeeds or io.remove(made) called }
-  claim before io.remove(removed, _) {
+  // If it fails after making the work folder, it tries to remove that, and no other tree.
+  claim after file_details.make_folder(made, _, _) returned _ {
+    succeeds or io.remove_tree(made) called
+  }
+
+  claim before io.remove_tree(removed, _) {
     any file_details.make_folder(made, _, _) returned _ { identical(made, removed) }
   }
 
-  run = chosen else "run-{uuid.v4(Random.bytes(16))}"
+  id = uuid.v4(Random.bytes(16))
+  run = chosen else "run-{id}"
+  work = ".work-{run}-{id}"
   path: Path = "{parent}/{run}"
-  name = "{parent.trim_suffix("/")}/{run}"
+  work_path: Path = "{parent}/{work}"
+  out = parent.trim_suffix("/")
 
-  // The name is sent as JSON, which can't hold bytes that aren't UTF-8.
-  if system.raw_name_bytes(name) != name.bytes { fail io.error("{parent}", :not_utf8) }
+  // The names are sent as JSON, which can't hold bytes that aren't UTF-8.
+  if system.raw_name_bytes(out) != out.bytes { fail io.error("{parent}", :not_utf8) }
   io.make_folders("{parent}")
-  make_new_folder(path)
-  Folder { path, name }
-}
+  file_details.make_folder(work_path, 0o777, durable: false)
 
-// Fails if anything has that name. Making a folder is one step, so only one run can get it.
-fn make_new_folder(path: Path) {
-  file_details.make_folder(path, 0o777, durable: false)
-
-  // The sync is a step of its own, so that if it fails, the folder is known to be this run's.
-  io.sync_parent(path) catch e {
-    as_cleanup(() => io.remove(path, durable: false)) catch left {
-      Log.line("mastering: couldn't remove the run's folder: {left}")
-    }
-
+  {
+    // The run's folder is opened before it gets its name, so what's opened can't be another run's.
+    outer = io.Folder.open_to_edit(work_path)
+    outer.make_folders(run, durable: false)
+    own = Place { opened: outer.subfolder(run), path, name: "{out}/{run}" }
+    own.take_name(from: "{work_path}/{run}")
+    Folder { own, work: Place { opened: outer, path: work_path, name: "{out}/{work}" } }
+  } catch e {
+    clean_up(() => io.remove_tree(work_path, durable: false))
     fail e
   }
 }
 
-// Returns the name by which the helper and the joining list know a piece's file.
-pub fn Folder.name_for(self, kept: Span) -> Text { "{@name}/{file_name(kept)}" }
+// Fails if anything has that name. The check and the move are one step, so only one run can get it.
+fn Place.take_name(self, from: Path) {
+  claim if fails { Place.free_name called }
+
+  {
+    io.rename_new(from, @path, durable: false)
+    io.sync_parent(@path)
+  } catch e {
+    clean_up(() => @free_name())
+    fail e
+  }
+}
+
+// Removes the folder if it's empty, and still has its name.
+fn Place.free_name(self) {
+  claim before io.remove_folder_if_empty(removed, _) {
+    identical(removed, @path) and last Place.is_at_its_path returned true
+  }
+
+  if @is_at_its_path() { _ = io.remove_folder_if_empty(@path, durable: false) }
+}
+
+fn clean_up(remove: fn() fails io.Error) {
+  as_cleanup(remove) catch e { Log.line("mastering: couldn't remove the run's folder: {e}") }
+}
+
+// Returns the name by which the joining list knows a piece's file.
+pub fn Folder.name_for(self, kept: Span) -> Text { "{@own.name}/{file_name(kept)}" }
+
+// Returns the name of the file to which a helper is to write a piece.
+pub fn Folder.output_for(self, kept: Span) -> Text { "{@work.name}/{file_name(kept)}" }
 
 // Whether `file` is the name of a piece that's directly inside it.
 pub spec fn Folder.is_parent_of(self, file: Str) -> Bool {
-  any kept: Span { file == "{@name}/{kept.start}-{kept.end}.wav" }
+  any kept: Span { file == "{@own.name}/{kept.start}-{kept.end}.wav" }
 }
 
-pub fn Folder.has(self, kept: Span) -> Bool {
+// Moves a piece that a helper wrote into the run's folder. Returns false if there's no such file.
+pub fn Folder.collect(self, kept: Span) -> Bool {
   claim if succeeds and result {
-    any io.stat(_) returned some(found) { found.kind is :file }
+    (any io.Folder.stat(_, _) returned some(found) { found.kind is :file })
+      and io.Folder.rename returned _
   }
 
-  io.stat("{@path}/{file_name(kept)}") is some(found) and found.kind is :file
+  @check_name()
+  if not @work.has(kept) { return false }
+  @work.opened.rename(file_name(kept), file_name(kept), durable: false, into: @own.opened)
+  true
 }
 
-pub fn Folder.discard(self, kept: Span) { io.remove("{@path}/{file_name(kept)}", durable: false) }
+pub fn Folder.discard(self, kept: Span) { @work.opened.remove(file_name(kept), durable: false) }
 
+// Leaves just the run's folder, once every piece has been collected.
+pub fn Folder.finish(self) {
+  claim if succeeds {
+    io.Folder.sync returned _ and last Place.is_at_its_path returned true
+  }
+
+  // A helper can only sync the name that a piece had in the work folder.
+  @own.opened.sync()
+  @remove_work(durable: true)
+  @check_name()
+}
+
+// Removes both folders, but only empties one that has been moved.
 pub fn Folder.remove(self) {
-  claim before io.remove_tree(removed, _) { identical(removed, @path) }
+  @remove_work(durable: false)
+  for name in @own.names() { @own.opened.remove_tree(name, durable: false) }
+  @own.free_name()
+}
 
-  io.remove_tree(@path, durable: false)
+// If this goes wrong it only warns, since a stray file isn't worth losing the finished pieces for.
+fn Folder.remove_work(self, durable: Bool) {
+  claim before io.remove_tree(removed, _) { identical(removed, @work.path) }
+
+  {
+    io.remove_tree(@work.path, durable)
+
+    // It's still there if all of --out has been moved.
+    for name in @work.names() { @work.opened.remove_tree(name, durable) }
+  } catch e {
+    Log.line("mastering: couldn't remove the work folder: {e}")
+  }
+}
+
+fn Folder.check_name(self) {
+  if not @own.is_at_its_path() { fail Lost { name: @own.name } }
+}
+
+// While a folder is open, no other gets its inode, even if it has been removed.
+fn Place.is_at_its_path(self) -> Bool {
+  (some(named), some(opened)) = (io.stat_no_follow(@path), @opened.stat()) else return false
+  named.is_same_file(opened)
+}
+
+fn Place.has(self, kept: Span) -> Bool {
+  @opened.stat(file_name(kept)) is some(found) and found.kind is :file
+}
+
+// A folder that has been removed has none.
+fn Place.names(self) -> List<Text> {
+  @opened.list_names() catch io.Error { reason: :missing, .. } { [] }
 }
 
 // No piece's file can replace another's, or be discarded in its place.

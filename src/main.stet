@@ -28,15 +28,21 @@ claim before Folder.discard(from, _) {
   any Folder.create_in(_, _) returned made { identical(made, from) }
 }
 
+claim before Folder.finish(finished) {
+  any Folder.create_in(_, _) returned made { identical(made, finished) }
+}
+
 claim never uses files except [
   files.read,
   Folder.create_in,
+  Folder.collect,
   Folder.discard,
+  Folder.finish,
   Folder.remove,
   helper.Helper.ask,
 ]
 
-claim never uses io.remove_tree except [Folder.remove]
+claim never uses io.remove_tree except [Folder.create_in, folder.Folder.remove_work]
 claim never uses programs except [helper.Helper.measure, helper.Helper.process]
 
 // How long it may take to stop the helpers and remove their pieces.
@@ -107,6 +113,7 @@ fn master_and_print(edits: Job, options: Options, output: Folder) -> u8 {
       timeline.EditError(e) => complain(2, "{options.job_file.text()}: {e.message}")
       helper.Failed(e) => complain(1, "couldn't {e.task.name} {describe(e.span)}: {e.reason}")
       pool.TooSlow(e) => complain(1, "{describe(e.span)} timed out, and are too few to subdivide")
+      folder.Lost(e) => complain(1, "{e.name} was removed, moved or replaced during the run")
       io.Error(e) => complain(1, "{e}")
       pool.Interrupted(_) => complain(1, "interrupted")
     }

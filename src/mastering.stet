@@ -114,13 +114,20 @@ pub fn master(edits: Job, settings: Settings, output: Folder) -> Report {
 
   // A piece's file is only looked for once the helper says that it's written, and is only removed
   // if the helper timed out on it.
-  claim before Folder.has(_, kept) {
+  claim before Folder.collect(_, kept) {
     any Helper.process(_, piece, _, _) returned :done(_) { piece.kept == kept }
   }
 
   claim before Folder.discard(_, kept) {
     any Helper.process(_, piece, _, _) returned :timed_out { piece.kept == kept }
   }
+
+  // There's only a report if the folder still had its name once the last piece was in it.
+  claim if succeeds { Folder.finish(output) returned _ }
+  claim before Folder.collect(_, _) { Folder.finish never called }
+
+  // A helper is only ever told to write in the work folder.
+  claim before Helper.process(_, piece, _, file) { file == output.output_for(piece.kept) }
 
   // Every piece gets one of the gains that `process_all` is given once.
   claim never uses Helper.process except [Plan.process_all]
@@ -145,6 +152,7 @@ pub fn master(edits: Job, settings: Settings, output: Folder) -> Report {
 
   // A span that had to be subdivided for measuring would likely time out again, so it stays apart.
   processed = plan.process_all(measured.map(each => each.span), chosen, output)
+  output.finish()
   joins = joining.list(processed, chosen, output)
   proof keeps_the_limit(episode, measured, processed, joins, output, settings.goal.peak_limit)
   corrected = chapters.correct(edits.chapters, episode, rate)
@@ -271,16 +279,16 @@ fn Plan.process_all(self, spans: [Span], chosen: Gains, output: Folder) -> List<
   pieces.to_join(@episode, finished)
 }
 
-// Whether the helper said that it wrote all of this piece with this gain, and its file was found.
+// Whether the helper said that it wrote all of this piece with this gain, and its file was kept.
 spec fn was_finished(piece: Piece, gain: Decibels, output: Folder) -> Bool {
   was_written = any Helper.process(_, ordered, ordered_gain, file) returned :done(samples) {
     ordered == piece
       and ordered_gain == gain
-      and file == output.name_for(piece.kept)
+      and file == output.output_for(piece.kept)
       and samples == piece.samples
   }
 
-  was_written and Folder.has(output, piece.kept) returned true
+  was_written and Folder.collect(output, piece.kept) returned true
 }
 
 fn Plan.process(self, kept: Span, gain: Decibels, output: Folder) -> Attempt<Piece> {
@@ -289,12 +297,12 @@ fn Plan.process(self, kept: Span, gain: Decibels, output: Folder) -> Attempt<Pie
   }
 
   piece = @piece(kept)
-  if @helper.process(piece, gain, output.name_for(kept)) is :timed_out {
+  if @helper.process(piece, gain, output.output_for(kept)) is :timed_out {
     output.discard(kept)
     return :timed_out
   }
 
-  if not output.has(kept) {
+  if not output.collect(kept) {
     fail helper.Failed { task: :process, span: kept, reason: "the helper wrote no file" }
   }
 

@@ -56,12 +56,12 @@ for pipe in /dev/stdin /dev/fd/0 /proc/self/fd/0; do
   expect_text err '[{"file":"../intro.wav","start":0,"end":5},{"file":"take.wav",'
 done
 
-# The helper is told to write in the named folder. This one measures first, and then tells.
+# The helper is told to write in the run's work folder. This one measures first, and then tells.
 printf '#!/bin/sh\n[ "$1" = measure ] || exec ./tells\ncat levels\n' > tells-later
 echo '{"loudness":-26,"peak":-12}' > levels
 chmod +x tells-later
 expect_exit 1 "$PROGRAM" job.json --helper ./tells-later --out pieces --name 7 --piece 1h
-expect_text err '"output":"pieces/7/0-1200.wav"'
+grep -qE '"output":"pieces/\.work-7-[0-9a-f-]{36}/0-1200\.wav"' err
 
 for name in '' -a 'ep 12' "$(printf 'bad\377')"; do
   expect_exit 2 "$PROGRAM" job.json --helper ./tells --out unmade --name "$name"
