@@ -752,6 +752,20 @@ test "a name may be used again between any two of a run's file operations" with 
   })
 }
 
+test "a run that's stopped leaves a finished run that's inside its folder" with scenarios {
+  with_tool(() => {
+    outer = start_command(slow_ep12)
+    wait(1s)
+    promo =
+      report_of(run_command("job.json --out out/ep12 --name promo --helper quick --piece 10s"))
+    outer.signal(:term)
+    expect outer.wait_for_exit(1h) == 143
+    expect joined(promo) == sample_episode()
+    expect outer.stderr()
+      == "mastering: interrupted\nmastering: out/ep12 stays, since it has other folders in it\n"
+  })
+}
+
 test "a piece that the helper synced survives a power cut, and nothing else is left"
     with scenarios {
   with_tool(() => {

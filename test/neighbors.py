@@ -96,3 +96,14 @@ resume()
 wait_for("outlived")
 expect_contents("pieces/ep12", {"0-120.wav": "new"})
 shutil.rmtree("pieces")
+
+# A helper fails, and leaves a file beside its piece, after another run has finished in the folder.
+FAIL = f'printf old > "$output"; printf old > "$output.tmp"; {PAUSE}; exit 1'
+run = start("pieces", "ep14", "old", process=FAIL)
+wait_for("paused")
+master("pieces/ep14", "promo", "new")
+resume()
+ended = finish(run)
+expect_contents("pieces", {"ep14/promo/0-120.wav": "new"})
+assert ended[:2] == (1, "") and "pieces/ep14 stays" in ended[2], ended
+shutil.rmtree("pieces")
