@@ -42,7 +42,10 @@ claim never uses files except [
   helper.Helper.ask,
 ]
 
+// Only the work folder is removed with all that's below it. Any other may have a run inside.
 claim never uses io.remove_tree except [Folder.create_in, folder.Folder.remove_work]
+claim never uses io.Folder.remove_tree except [folder.Folder.remove_work]
+
 claim never uses programs except [helper.Helper.measure, helper.Helper.process]
 
 // How long it may take to stop the helpers and remove their pieces.

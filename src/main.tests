@@ -75,8 +75,10 @@ fn files_in_out() -> List<Text> {
 }
 
 // Unlike `files_in_out`, this sees a folder that's empty.
-fn names_in_out() -> List<Text> {
-  main_host().run_function(() => io.list_names("out") catch e { panic("can't list out: {e}") })
+fn names_in_out() -> List<Text> { names_in("out") }
+
+fn names_in(folder: Path) -> List<Text> {
+  main_host().run_function(() => io.list_names(folder) catch e { panic("it can't be listed: {e}") })
 }
 
 fn failure(exit_code: Int, message: Str) -> CommandResult {
@@ -763,6 +765,78 @@ test "a run that's stopped leaves a finished run that's inside its folder" with 
     expect joined(promo) == sample_episode()
     expect outer.stderr()
       == "mastering: interrupted\nmastering: out/ep12 stays, since it has other folders in it\n"
+  })
+}
+
+// The inner run's --out is in one of the folders that the outer run made.
+table Nesting  | is_in_work_folder: Bool | below: Str {
+  direct       | false                   | ""
+  deeper       | false                   | "/.ads/2027"
+  in_work      | true                    | ""
+  deep_in_work | true                    | "/ads"
+}
+
+type Ending = succeeds | helper_fails | stopped | output_lost
+
+test "wherever a run is put inside another, and however that ends, it keeps its pieces" (
+  nesting: Nesting,
+  ending: Ending,
+  at: Second,
+  has_a_pieces_name: Bool,
+) with scenarios {
+  with_tool(() => {
+    outer = start_command(
+      slow_ep12.replace("good", if ending is :helper_fails { "short" } else { "good" })
+    )
+    if ending is :output_lost { outer.close_output() }
+    wait(500ms * at)
+    [work, "ep12"] = names_in_out() else panic("the outer run has two folders")
+    out = "out/{if nesting.is_in_work_folder { work } else { "ep12" }}{nesting.below}"
+    name = if has_a_pieces_name { "0-5.wav" } else { "promo" }
+    inner = start_command("job.json --out {out} --name {name} --helper quick --piece 10s")
+    if ending is :stopped {
+      wait(500ms * at)
+      outer.signal(:term)
+    }
+
+    expect outer.wait_for_exit(1h) == match ending {
+      :succeeds => 0
+      :helper_fails => 1
+      :stopped => 143
+      :output_lost => 3
+    }
+
+    // A work folder never outlasts its run, so it can't take another.
+    expect inner.wait_for_exit(1h) == if nesting.is_in_work_folder { 2 } else { 0 }
+    var listed = List<Text>()
+    for process in [outer, inner] {
+      if process.exit_code() != 0 { continue }
+      report = report_of(CommandResult { stdout: process.stdout() })
+      expect joined(report) == sample_episode()
+      listed.append(report.pieces.map(piece => piece.file))
+    }
+
+    expect files_in_out().sorted() == listed.sorted()
+    expect names_in_out() == if listed.is_empty() { [] } else { ["ep12"] }
+    expect outer.stderr().contains("out/ep12 stays")
+      == (ending is not :succeeds and not nesting.is_in_work_folder)
+  })
+}
+
+test "a failed run removes the files in its folder, and leaves even an empty folder"
+    with scenarios {
+  with_tool(() => {
+    process = start_command(slow_ep12)
+    wait(60s)
+    write_file("out/ep12/0-10.wav.log", "a helper's")
+    as_user(() => {
+      io.make_folders("out/ep12/empty")
+      file_details.make_symlink("empty", "out/ep12/link")
+    })
+
+    process.signal(:int)
+    expect process.wait_for_exit(1h) == 130 and names_in_out() == ["ep12"]
+    expect names_in("out/ep12") == ["empty"]
   })
 }
 
