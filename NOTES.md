@@ -57,6 +57,7 @@
 - SIGINT, SIGTERM and SIGHUP stop a run, and it cleans up. One that's killed outright, as by
   SIGKILL, SIGQUIT or a second Ctrl-C, leaves its folder and its work folder behind. No later run
   reads or removes them, so its name stays taken.
-- A run that fails removes its whole folder, with anything that was put there while it ran.
+- A run that fails removes every file and link that's directly in its folder, whoever put it there.
+  It leaves every folder there, even an empty one.
 - A run that's signaled as it prints has 2 seconds to finish that. If it does, it keeps its pieces,
   and still ends by the signal.

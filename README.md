@@ -49,7 +49,8 @@ going, it then fails, and neither it nor its helpers touch the folder that now h
 
 Helpers write in a hidden *work folder* beside the run's, such as `pieces/.work-ep12-` and a random
 id, and each piece is moved from there once it's finished. A run removes its work folder as it ends,
-with anything else that the helpers left in it. One that's killed outright leaves it for you to remove.
+with anything else that the helpers left in it, so an `--out` inside one is refused. A run that's
+killed outright leaves its work folder for you to remove.
 
 The output is like this:
 
@@ -81,6 +82,8 @@ from before the gain.
 
 It exits with 1 if the work failed, 2 for a wrong job or option or a name that's taken, and 3 if the
 output was lost. A run that fails or is interrupted removes its folder, so the name is free again.
+But if there are other folders in it, such as another run's, it only removes the files beside them,
+and says that its folder stays.
 
 ## Leveling an insert apart
 An insert may have a `level`:
@@ -187,8 +190,7 @@ unless it panics. The exit codes, that this is the folder which the report names
 really gone after a failure are only tested.
 
 A helper is only ever given an `output` in the work folder. That runs leave each other's pieces
-alone is only tested. A run that fails removes everything in its folder, so don't put another run's
-`--out` inside one that's going.
+alone is only tested.
 
 ## What's only tested or checked
 The proofs stop at JSON. Reading the job and the helper's answers, rounding their levels, making one

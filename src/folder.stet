@@ -18,6 +18,16 @@ data Place { opened: io.Folder, path: Path, name: Text }
 // The run's folder no longer has its name.
 pub data Lost { name: Text }
 
+// The folder for the run would be inside another run's work folder, and be removed with that.
+pub data InWorkFolder {}
+
+// No run's name begins like this.
+const work_prefix = ".work-"
+
+fn is_work_folder(name: Str) -> Bool {
+  name.starts_with(work_prefix) and uuid.parse(name.last_bytes(36)) is not none
+}
+
 // A name that the user chose for a run. It can't lead out of the folder that it's in.
 pub type RunName = Text
   where is_run_name(it),
@@ -52,7 +62,7 @@ pub fn Folder.create_in(parent: Setting, chosen: RunName?) -> Folder {
 
   id = uuid.v4(Random.bytes(16))
   run = chosen else "run-{id}"
-  work = ".work-{run}-{id}"
+  work = "{work_prefix}{run}-{id}"
   path: Path = "{parent}/{run}"
   work_path: Path = "{parent}/{work}"
   out = parent.trim_suffix("/")
@@ -60,6 +70,7 @@ pub fn Folder.create_in(parent: Setting, chosen: RunName?) -> Folder {
   // The names are sent as JSON, which can't hold bytes that aren't UTF-8.
   if system.raw_name_bytes(out) != out.bytes { fail io.error("{parent}", :not_utf8) }
   io.make_folders("{parent}")
+  if io.real_path("{parent}").split('/').any(is_work_folder) { fail InWorkFolder {} }
   file_details.make_folder(work_path, 0o777, durable: false)
 
   {
@@ -94,7 +105,9 @@ fn Place.free_name(self) {
     identical(removed, @path) and last Place.is_at_its_path returned true
   }
 
-  if @is_at_its_path() { _ = io.remove_folder_if_empty(@path, durable: false) }
+  if @is_at_its_path() and not io.remove_folder_if_empty(@path, durable: false) {
+    Log.line("mastering: {system.unquoted_line(@name)} stays, since it has other folders in it")
+  }
 }
 
 fn clean_up(remove: fn() fails io.Error) {
@@ -139,10 +152,11 @@ pub fn Folder.finish(self) {
   @check_name()
 }
 
-// Removes both folders, but only empties one that has been moved.
+// Removes the work folder, and the run's own unless it has other folders in it, or has been moved.
+// Its files are removed in any case.
 pub fn Folder.remove(self) {
   @remove_work(durable: false)
-  for name in @own.names() { @own.opened.remove_tree(name, durable: false) }
+  @own.remove_files()
   @own.free_name()
 }
 
@@ -154,7 +168,7 @@ fn Folder.remove_work(self, durable: Bool) {
     io.remove_tree(@work.path, durable)
 
     // It's still there if all of --out has been moved.
-    for name in @work.names() { @work.opened.remove_tree(name, durable) }
+    for entry in @work.entries() { @work.opened.remove_tree(entry.name, durable) }
   } catch e {
     Log.line("mastering: couldn't remove the work folder: {e}")
   }
@@ -175,8 +189,26 @@ fn Place.has(self, kept: Span) -> Bool {
 }
 
 // A folder that has been removed has none.
-fn Place.names(self) -> List<Text> {
-  @opened.list_names() catch io.Error { reason: :missing, .. } { [] }
+fn Place.entries(self) -> List<io.Entry> {
+  @opened.list() catch io.Error { reason: :missing, .. } { [] }
+}
+
+// If a file can't be removed, it goes on with the rest, and then fails.
+fn Place.remove_files(self) {
+  // Even an empty folder is left, since it may be that of a run that's measuring.
+  claim before io.Folder.remove(_, name, _) {
+    any Place.entries(_) returned found {
+      any entry in found { entry.name == name and entry.stat.kind is not :folder }
+    }
+  }
+
+  var failure: io.Error? = none
+  for entry in @entries() {
+    if entry.stat.kind is :folder { continue }
+    @opened.remove(entry.name, durable: false) catch e { failure = failure else e }
+  }
+
+  if failure is some(first) { fail first }
 }
 
 // No piece's file can replace another's, or be discarded in its place.

@@ -156,9 +156,12 @@ fn run(options: Options) -> u8 {
     return complain(2, "{job_path}: its folder's name isn't UTF-8, so a helper can't be given it")
   }
 
-  output = Folder.create_in(options.out.setting(), options.name) catch e {
-    advice = if e.reason is :exists { ", and --name has to be new in --out" } else { "" }
-    return complain(2, "{e}{advice}")
+  output = Folder.create_in(options.out.setting(), options.name) catch failure {
+    return complain(2, match failure {
+      io.Error(e) if e.reason is :exists => "{e}, and --name has to be new in --out"
+      io.Error(e) => "{e}"
+      folder.InWorkFolder(_) => "--out can't be inside another run's work folder"
+    })
   }
 
   exit_code = master_and_print(edits, options, output)
