@@ -860,6 +860,18 @@ test "there's no joining list if a piece is short or missing" with scenarios {
   })
 }
 
+test "there's no joining list if a finished piece is deleted during the run" with scenarios {
+  with_tool(() => {
+    process = start_command(slow_ep12)
+    wait(60s)
+    expect read_file("out/ep12/0-10.wav") is not none
+    as_user(() => io.remove("out/ep12/0-10.wav"))
+    expect process.wait_for_exit(1h) == 1 and process.stdout() == ""
+    expect process.stderr() == "mastering: out/ep12/0-10.wav is no longer a file\n"
+    expect names_in_out().is_empty()
+  })
+}
+
 test "a folder, or a link to nothing, doesn't pass for a finished piece" with scenarios {
   name = each("makes-folder", "makes-link")
   with_tool(() => {

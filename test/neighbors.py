@@ -107,3 +107,9 @@ ended = finish(run)
 expect_contents("pieces", {"ep14/promo/0-120.wav": "new"})
 assert ended[:2] == (1, "") and "pieces/ep14 stays" in ended[2], ended
 shutil.rmtree("pieces")
+
+# The first piece is deleted while the second is processed.
+run = start("pieces", "ep15", "old", "--piece", "6s", "-j", "1", process="rm -f pieces/*/0-60.wav")
+ended = finish(run)
+assert ended[:2] == (1, "") and "pieces/ep15/0-60.wav" in ended[2], ended
+expect_contents("pieces", {})
