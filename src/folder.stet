@@ -140,6 +140,9 @@ pub fn Folder.collect(self, kept: Span) -> Bool {
 
 pub fn Folder.discard(self, kept: Span) { @work.opened.remove(file_name(kept), durable: false) }
 
+// Whether a piece was found to be a file in the run's folder.
+pub spec fn Folder.still_had(self, kept: Span) -> Bool { Place.has(@own, kept) returned true }
+
 // Leaves just the run's folder, once every piece has been collected.
 pub fn Folder.finish(self) {
   claim if succeeds {

@@ -872,6 +872,47 @@ test "there's no joining list if a finished piece is deleted during the run" wit
   })
 }
 
+type Mishap = deleted | moved | made_a_folder | made_a_link | emptied
+
+fn damage(file: Str, mishap: Mishap) {
+  path = system.any_path(file)
+  as_user(() => {
+    if mishap is :moved { io.rename(path, "{path}.old") } else { io.remove(path) }
+    match mishap {
+      :deleted | :moved => {}
+      :made_a_folder => io.make_folders(path)
+      :made_a_link => file_details.make_symlink("nothing.wav", path)
+      :emptied => io.save(path, "")
+    }
+  })
+}
+
+test "whatever becomes of the finished pieces, there's a list just if they're all still files" (
+  mishaps: [Mishap?; 8],
+  at: Second,
+) with scenarios {
+  with_tool(() => {
+    process = start_command(slow_ep12)
+    wait(55s + 400ms * at)
+    var gone = List<Text>()
+    for i, file in contents_of("out/ep12").keys().sorted() {
+      mishap = mishaps[i] else continue
+      damage(file, mishap)
+      if mishap is not :emptied { gone.push(file) }
+    }
+
+    expect process.wait_for_exit(1h) == if gone.is_empty() { 0 } else { 1 }
+    if gone.is_empty() {
+      report = report_of(CommandResult { stdout: process.stdout() })
+      expect report.pieces.all(piece => read_file(piece.file) is not none)
+    } else {
+      named = process.stderr().words().filter(word => word.ends_with(".wav"))
+      expect named.sorted().join(" ") == gone.join(" ")
+      expect process.stdout() == "" and files_in_out().is_empty()
+    }
+  })
+}
+
 test "a folder, or a link to nothing, doesn't pass for a finished piece" with scenarios {
   name = each("makes-folder", "makes-link")
   with_tool(() => {

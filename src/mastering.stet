@@ -122,9 +122,15 @@ pub fn master(edits: Job, settings: Settings, output: Folder) -> Report {
     any Helper.process(_, piece, _, _) returned :timed_out { piece.kept == kept }
   }
 
-  // There's only a report if the folder still had its name once the last piece was in it.
-  claim if succeeds { Folder.finish(output) returned _ }
+  // There's only a report if, once the last piece was in the folder, that still had its name, and
+  // every piece was still a file there.
   claim before Folder.collect(_, _) { Folder.finish never called }
+  claim if succeeds {
+    Folder.finish(output) returned _
+      and any Plan.process_all(_, _, _, _) returned processed {
+        every piece in processed { output.still_had(piece.kept) }
+      }
+  }
 
   // A helper is only ever told to write in the work folder.
   claim before Helper.process(_, piece, _, file) { file == output.output_for(piece.kept) }
