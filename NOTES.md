@@ -8,7 +8,8 @@
 3. A chapter mark inside a cut moves to the next kept sample, and any other stays on its own.
 4. No piece is processed until the whole episode has been measured. All of the rest, which is
    everything but the inserts that are apart, gets one gain, whatever timed out.
-5. I only get a joining list if every piece in it was finished, at the length that was ordered.
+5. I only get a joining list if every piece in it was finished, at the length that was ordered, and
+   all of its files were there, in that run's own folder, once the work was done.
 6. A run that fails or is stopped leaves no helper running. No run, nor any of its helpers, harms
    another run's pieces, whichever starts or ends first, and however it ends.
 7. A job whose names are relative masters the files beside it, whichever folder I run it from. A JOB

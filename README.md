@@ -80,6 +80,9 @@ To join the episode, take the pieces in order, and drop `trim_start` samples fro
 and `trim_end` from its end. Here `at` counts samples of the episode, and `loudness` and `peak` are
 from before the gain.
 
+Once all the pieces are finished, it looks for each again. If any is no longer a file, it names that
+one, and fails. It doesn't read them, so even an empty file passes.
+
 It exits with 1 if the work failed, 2 for a wrong job or option or a name that's taken, and 3 if the
 output was lost. A run that fails or is interrupted removes its folder, so the name is free again.
 But if there are other folders in it, such as another run's, it only removes the files beside them,
@@ -163,7 +166,9 @@ trust the lengths in your job, the helper's measurements and what's in each piec
   changes no audio, gain or chapter, are only tested.
 - A piece is only listed if the helper exited with 0 and answered with the ordered length, and a
   file was found just afterward. The run only removes a piece's file if that piece timed out. That
-  the right name is looked up or removed is only tested.
+  the right name is looked up, moved or removed is only tested.
+- After the last piece is moved in, each listed piece is found to be a file in the run's folder, and
+  then that folder is found to still have its name. Telling it from another folder is only tested.
 - No piece is processed until every sample is in a measured piece, and each measurement counts for
   the piece that it was made of, at that piece's length.
 - An insert that's apart shares no piece with anything else, even in an overlap. For the halves of a

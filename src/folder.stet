@@ -18,6 +18,9 @@ data Place { opened: io.Folder, path: Path, name: Text }
 // The run's folder no longer has its name.
 pub data Lost { name: Text }
 
+// Pieces that were finished are no longer files in the run's folder.
+pub data Missing { files: List<Text> }
+
 // The folder for the run would be inside another run's work folder, and be removed with that.
 pub data InWorkFolder {}
 
@@ -128,8 +131,7 @@ pub spec fn Folder.is_parent_of(self, file: Str) -> Bool {
 // Moves a piece that a helper wrote into the run's folder. Returns false if there's no such file.
 pub fn Folder.collect(self, kept: Span) -> Bool {
   claim if succeeds and result {
-    (any io.Folder.stat(_, _) returned some(found) { found.kind is :file })
-      and io.Folder.rename returned _
+    Place.has(@work, kept) returned true and io.Folder.rename returned _
   }
 
   @check_name()
@@ -143,16 +145,32 @@ pub fn Folder.discard(self, kept: Span) { @work.opened.remove(file_name(kept), d
 // Whether a piece was found to be a file in the run's folder.
 pub spec fn Folder.still_had(self, kept: Span) -> Bool { Place.has(@own, kept) returned true }
 
-// Leaves just the run's folder, once every piece has been collected.
-pub fn Folder.finish(self) {
+// Leaves just the run's folder, once every piece has been collected, and sees that all are in it.
+pub fn Folder.finish(self, listed: [Span]) {
   claim if succeeds {
     io.Folder.sync returned _ and last Place.is_at_its_path returned true
+  }
+
+  claim if succeeds {
+    every kept in listed { @still_had(kept) }
   }
 
   // A helper can only sync the name that a piece had in the work folder.
   @own.opened.sync()
   @remove_work(durable: true)
+
+  var missing = List<Text>()
+  for i, kept in listed {
+    invariant if missing.is_empty() {
+      every found in listed[..i] { @still_had(found) }
+    }
+
+    if not @own.has(kept) { missing.push(@name_for(kept)) }
+  }
+
+  // If the whole folder is gone, that's the thing to report.
   @check_name()
+  if not missing.is_empty() { fail Missing { files: missing } }
 }
 
 // Removes the work folder, and the run's own unless it has other folders in it, or has been moved.
@@ -188,6 +206,10 @@ fn Place.is_at_its_path(self) -> Bool {
 }
 
 fn Place.has(self, kept: Span) -> Bool {
+  claim if succeeds and result {
+    any io.Folder.stat(_, _) returned some(found) { found.kind is :file }
+  }
+
   @opened.stat(file_name(kept)) is some(found) and found.kind is :file
 }
 

@@ -28,7 +28,7 @@ claim before Folder.discard(from, _) {
   any Folder.create_in(_, _) returned made { identical(made, from) }
 }
 
-claim before Folder.finish(finished) {
+claim before Folder.finish(finished, _) {
   any Folder.create_in(_, _) returned made { identical(made, finished) }
 }
 
@@ -117,6 +117,10 @@ fn master_and_print(edits: Job, options: Options, output: Folder) -> u8 {
       helper.Failed(e) => complain(1, "couldn't {e.task.name} {describe(e.span)}: {e.reason}")
       pool.TooSlow(e) => complain(1, "{describe(e.span)} timed out, and are too few to subdivide")
       folder.Lost(e) => complain(1, "{e.name} was removed, moved or replaced during the run")
+      folder.Missing(e) => {
+        for file in e.files { _ = complain(1, "{file} is no longer a file") }
+        1
+      }
       io.Error(e) => complain(1, "{e}")
       pool.Interrupted(_) => complain(1, "interrupted")
     }

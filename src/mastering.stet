@@ -158,7 +158,7 @@ pub fn master(edits: Job, settings: Settings, output: Folder) -> Report {
 
   // A span that had to be subdivided for measuring would likely time out again, so it stays apart.
   processed = plan.process_all(measured.map(each => each.span), chosen, output)
-  output.finish()
+  output.finish(processed.map(piece => piece.kept))
   joins = joining.list(processed, chosen, output)
   proof keeps_the_limit(episode, measured, processed, joins, output, settings.goal.peak_limit)
   corrected = chapters.correct(edits.chapters, episode, rate)
