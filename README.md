@@ -35,7 +35,11 @@ followed by the name. Nothing is tidied or looked up, so `../intro.wav` in ep2/j
 has no `/` or is piped in, which means that it's `/dev/stdin` or begins with `/dev/fd/` or
 `/proc/self/fd/`. `--helper` and `--out` start from the working folder.
 
-    tmp/main job.json --helper example/helper.py --out pieces --name ep12 --piece 30s > episode.json
+    tmp/main job.json --helper example/helper.py --out pieces --name ep12 --piece 30s \
+      > episode.new && mv episode.new episode.json
+
+The shell empties the file after `>` before the run starts. So the joining list goes to episode.new,
+and only replaces episode.json if the run succeeds.
 
 `--help` lists the other options, such as `--jobs`, `--timeout`, `--overlap`, `--loudness` and
 `--peak-limit`. Each run writes its pieces in a new folder inside `--out`. The helper can't be
