@@ -60,6 +60,18 @@ test "a seam is in a silence whenever one is in reach" (sketch: Sketch) {
   }
 }
 
+test "a pause that a cut has shortened has its seam in the middle" {
+  edits = Job {
+    sample_rate: 8000,
+    recording: Recording { file: "take.wav", samples: 4_800_000 },
+    cuts: [Span { start: 2_416_080, end: 2_432_080 }],
+    silences: [Span { start: 2_416_000, end: 2_440_000 }],
+  }
+
+  episode = Timeline.of(edits)
+  expect divide(episode, 2_400_000, silences_in(episode, edits))[1].start == 2_420_000
+}
+
 test "a span is halved at a silence, until it's too short" {
   whole = Span { start: 100, end: 200 }
   expect halfway(whole, 99, []) == 150

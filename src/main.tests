@@ -390,6 +390,28 @@ test "the halves of an insert that times out, in either stage, get its gain" wit
   })
 }
 
+test "a silence that a cut splits counts as one, until an insert parts it" with scenarios {
+  split = `"cuts":[{"start":105,"end":135}],"silences":[{"start":104,"end":150}]`
+  parted = `"cuts":[{"start":98,"end":118}],"silences":[{"start":96,"end":150}],`
+    + `"inserts":[{"at":128,"file":"ad.wav","samples":4}]`
+  passages = [passage("take.wav", -26, -12), passage("ad.wav", -26, -12)]
+  with_tool(() => {
+    expect orders_of(master_passages(230, split, passages))
+      == "0-112:0,10@10.00;112-200:10,0@10.00;"
+    expect orders_of(master_passages(220, parted, passages))
+      == "0-102:0,10@10.00;102-204:10,0@10.00;"
+  })
+}
+
+test "silences that a cut brings together count as one for a piece that times out" with scenarios {
+  lists =
+    `"cuts":[{"start":62,"end":92}],` + `"silences":[{"start":56,"end":62},{"start":92,"end":109}]`
+  with_tool(() => {
+    report = master_passages(150, lists, [passage("take.wav", -26, -12)], "--timeout 300s")
+    expect orders_of(report) == "0-67:0,10@10.00;67-120:10,0@10.00;"
+  })
+}
+
 test "an insert that's apart is listed by its helper's name for it, and moves no chapter"
     with scenarios {
   with_tool(() => {
