@@ -5,6 +5,9 @@ import ./timeline { Timeline }
 
 // Returns the job's silences as ascending spans of the episode, without what was cut of them.
 pub fn silences_in(episode: Timeline, edits: Job) -> List<Span> {
+  // Something else plays between any two, so silence that plays unbroken counts as one.
+  claim span.are_separate(result)
+
   span.merged(edits.silences, edits.recording.samples).flat_map(silence => episode.locate(silence))
 }
 

@@ -60,6 +60,30 @@ test "a seam is in a silence whenever one is in reach" (sketch: Sketch) {
   }
 }
 
+test "each seam is where the model puts it, from the silence that plays" (
+  sketch: Sketch,
+  usual: Extent,
+) {
+  edits = sketch.job()
+  episode = Timeline.of(edits) catch :nothing_left { return }
+  silences = silences_in(episode, edits)
+  stretches = model.stretches(edits)
+  for piece in divide(episode, 2 * usual, silences) {
+    if not stretches.any(stretch => stretch.end == piece.end) {
+      expect piece.end == model.seam(edits, piece.start + 2 * usual, usual / 2)
+    }
+  }
+
+  // What's left of a stretch, from anywhere in it, may be a piece that times out.
+  for stretch in stretches {
+    for start in stretch.start..stretch.end - 1 {
+      half = (stretch.end - start) / 2
+      expect halfway(Span { start, end: stretch.end }, 1, silences).map(seam => Int(seam))
+        == model.seam(edits, start + half, half / 2)
+    }
+  }
+}
+
 test "a pause that a cut has shortened has its seam in the middle" {
   edits = Job {
     sample_rate: 8000,

@@ -96,6 +96,19 @@ pub fn is_silent(edits: Job, sample: Sample) -> Bool {
   sample.file == edits.recording.file and is_in(edits.silences, sample.index)
 }
 
+// Where a seam goes that's wanted at `ideal`. It only looks at which samples play silently.
+pub fn seam(edits: Job, ideal: Int, reach: Int) -> Int {
+  samples = episode(edits)
+  silent = List
+    .filled_by(2 * reach + 1, i => ideal - reach + i)
+    .filter(position => is_silent(edits, samples[position]))
+  nearest = silent.min_by(position => (position - ideal).abs()) else return ideal
+  var start = nearest, end = nearest
+  while silent.has(start - 1) { start -= 1 }
+  while silent.has(end) { end += 1 }
+  start + (end - start) / 2
+}
+
 // The name by which a helper is to know a file that's named in the job at `job_path`.
 pub fn name_for_helper(job_path: Str, name: Str) -> Text {
   if name.starts_with("/") or name.contains("://") or job_path == "/dev/stdin" { return name }

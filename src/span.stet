@@ -24,6 +24,13 @@ pub spec fn are_ascending(spans: [Span]) -> Bool {
   }
 }
 
+// Whether they're ascending, and no two even touch.
+pub spec fn are_separate(spans: [Span]) -> Bool {
+  every j in 0..spans.size {
+    every i in 0..j { spans[i].end < spans[j].start }
+  }
+}
+
 // Returns what `spans` leave of the first `size` samples. They may overlap, and be in any order.
 pub fn gaps(spans: [Span], size: Size) -> List<Span> {
   proved require spans.all(span => span.end <= size)
