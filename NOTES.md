@@ -22,6 +22,7 @@
 10. Every file in a named run's joining list is in the folder that I named, directly inside `--out`.
 11. A name changes only where the pieces are. Their audio, the gains and the chapters are what
     they'd be without it.
+12. Where a seam goes depends on the silence that plays, and not on how the cuts produced it.
 
 ## Other rules
 - Cuts may overlap, and so may silences. One that's empty, or anything that's past the end of the
@@ -35,8 +36,10 @@
 - A chapter begins after an insert at its place, so one at 0 begins after an intro at 0.
 - A chapter's time is rounded down to a millisecond, and an option's time up to a sample.
 - A seam moves up to a quarter of `--piece` to reach a silence, and goes in the middle of the part
-  that's in reach. With no silence there, it stays where it was. A stretch's last piece may be half
-  as long again as `--piece`.
+  that's in reach, rounded down. With no silence there, it stays where it was. A stretch's last
+  piece may be half as long again as `--piece`.
+- Silence that plays unbroken counts as one, whether a cut splits a silence or brings two together.
+  An insert parts it.
 - A piece that times out is divided near its middle in the same way, whether it was being measured
   or processed. Its halves go first, and halves from measuring stay apart for processing.
 - The run fails if a piece that's no longer than `--shortest` times out. That leaves out its overlap.

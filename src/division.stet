@@ -8,7 +8,9 @@ pub fn silences_in(episode: Timeline, edits: Job) -> List<Span> {
   // Something else plays between any two, so silence that plays unbroken counts as one.
   claim span.are_separate(result)
 
-  span.merged(edits.silences, edits.recording.samples).flat_map(silence => episode.locate(silence))
+  // Merging them first too keeps those that overlap from being located again and again.
+  recorded = span.merged(edits.silences, edits.recording.samples)
+  span.merged(recorded.flat_map(silence => episode.locate(silence)), episode.size)
 }
 
 // Divides each stretch of the episode into spans of about `usual` samples.

@@ -18,12 +18,6 @@ pub spec fn covers(spans: [Span], sample: Int) -> Bool {
   any span in spans { span.start <= sample < span.end }
 }
 
-pub spec fn are_ascending(spans: [Span]) -> Bool {
-  every j in 0..spans.size {
-    every i in 0..j { spans[i].end <= spans[j].start }
-  }
-}
-
 // Whether they're ascending, and no two even touch.
 pub spec fn are_separate(spans: [Span]) -> Bool {
   every j in 0..spans.size {
@@ -34,14 +28,14 @@ pub spec fn are_separate(spans: [Span]) -> Bool {
 // Returns what `spans` leave of the first `size` samples. They may overlap, and be in any order.
 pub fn gaps(spans: [Span], size: Size) -> List<Span> {
   proved require spans.all(span => span.end <= size)
-  claim are_ascending(result)
+  claim are_separate(result)
   claim every gap in result { gap.end <= size }
   claim every sample in 0..size { covers(result, sample) == not covers(spans, sample) }
 
   sorted = spans.sorted_by(span => span.start)
   var found = List<Span>(), reached: Size = 0
   for at, span in sorted {
-    invariant every gap in found { gap.end <= reached }
+    invariant every gap in found { gap.end < reached }
     invariant every done in sorted[..at] { done.end <= reached }
     invariant every gap in found {
       every later in sorted[at..] { gap.end <= later.start }
@@ -59,7 +53,7 @@ pub fn gaps(spans: [Span], size: Size) -> List<Span> {
   found
 }
 
-// Returns the samples of `spans` as ascending spans that don't overlap.
+// Returns the samples of `spans` as ascending spans that neither overlap nor touch.
 pub fn merged(spans: [Span], size: Size) -> List<Span> {
   proved require spans.all(span => span.end <= size)
 

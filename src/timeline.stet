@@ -255,6 +255,8 @@ pub fn Timeline.next_kept(self, mark: Size) -> Size? {
 
 // Returns where in the episode the kept parts of a span of the recording play, in order.
 pub fn Timeline.locate(self, wanted: Span) -> List<Span> {
+  claim every part in result { part.end <= @size }
+
   var found = List<Span>()
   for segment in @recorded[
     @recorded.partition_point(each => each.clip.span.end <= wanted.start)..
