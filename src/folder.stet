@@ -240,6 +240,7 @@ fn Place.remove_files(self) {
 pub proof fn names_differ(folder: Folder, a: Span, b: Span) {
   require a != b
   claim folder.name_for(a) != folder.name_for(b)
+  claim folder.output_for(a) != folder.output_for(b)
 }
 
 fn file_name(kept: Span) -> Text { "{kept.start}-{kept.end}.wav" }

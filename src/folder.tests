@@ -9,3 +9,9 @@ test "a name begins with an ASCII letter or digit, and may go on with -, _ or . 
     expect is_run_name("a{character}") == can_follow and is_run_name("a{character}a") == can_follow
   }
 }
+
+test is_work_folder {
+  ".work-ep12-ef90bf5f-2779-4ea5-b1de-599a83c39bc3" => true
+  "run-ef90bf5f-2779-4ea5-b1de-599a83c39bc3"        => false
+  ".work-in-progress"                               => false
+}
