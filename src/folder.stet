@@ -80,13 +80,19 @@ pub fn Folder.create_in(parent: Setting, chosen: RunName?) -> Folder {
     // The run's folder is opened before it gets its name, so what's opened can't be another run's.
     outer = io.Folder.open_to_edit(work_path)
     outer.make_folders(run, durable: false)
-    own = Place { opened: outer.subfolder(run), path, name: "{out}/{run}" }
+    name = "{out}/{run}"
+    own = Place { opened: known_as(name, outer.subfolder(run)), path, name }
     own.take_name(from: "{work_path}/{run}")
     Folder { own, work: Place { opened: outer, path: work_path, name: "{out}/{work}" } }
   } catch e {
     clean_up(() => io.remove_tree(work_path, durable: false))
     fail e
   }
+}
+
+// Changes what an open folder is called in its errors.
+fn known_as(name: Str, take opened: io.Folder) -> io.Folder {
+  file_details.folder_of(io.File.of(opened.into_handle(), name))
 }
 
 // Fails if anything has that name. The check and the move are one step, so only one run can get it.

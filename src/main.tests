@@ -804,7 +804,6 @@ test "wherever a run is put inside another, and however that ends, it keeps its 
   nesting: Nesting,
   ending: Ending,
   at: Second,
-  has_a_pieces_name: Bool,
 ) with scenarios {
   with_tool(() => {
     outer = start_command(
@@ -814,8 +813,7 @@ test "wherever a run is put inside another, and however that ends, it keeps its 
     wait(500ms * at)
     [work, "ep12"] = names_in_out() else panic("the outer run has two folders")
     out = "out/{if nesting.is_in_work_folder { work } else { "ep12" }}{nesting.below}"
-    name = if has_a_pieces_name { "0-5.wav" } else { "promo" }
-    inner = start_command("job.json --out {out} --name {name} --helper quick --piece 10s")
+    inner = start_command("job.json --out {out} --name promo --helper quick --piece 10s")
     if ending is :stopped {
       wait(500ms * at)
       outer.signal(:term)
@@ -842,6 +840,17 @@ test "wherever a run is put inside another, and however that ends, it keeps its 
     expect names_in_out() == if listed.is_empty() { [] } else { ["ep12"] }
     expect outer.stderr().contains("out/ep12 stays")
       == (ending is not :succeeds and not nesting.is_in_work_folder)
+  })
+}
+
+test "a run that has the name of another's piece is left alone, and fails that one" with scenarios {
+  with_tool(() => {
+    outer = start_command(slow_ep12)
+    wait(1s)
+    inner =
+      report_of(run_command("job.json --out out/ep12 --name 0-10.wav --helper quick --piece 10s"))
+    expect outer.wait_for_exit(1h) == 1 and joined(inner) == sample_episode()
+    expect outer.stderr().starts_with(`mastering: "out/ep12/0-10.wav": it's a folder`)
   })
 }
 
