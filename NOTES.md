@@ -56,7 +56,10 @@
 - A piece has to be a file. A folder of that name, or a link, fails the run.
 - A run notices that its folder has lost its name when a piece is finished, so it may go on measuring
   until then. A link to the folder, put in its place, doesn't count as the folder.
-- A run whose folder was moved cleans up inside it, but leaves the folder where it was put.
+- A run whose folder was moved cleans up inside it, but leaves the folder where it was put. If all of
+  `--out` was moved, its work folder stays there too, empty.
+- A failed run checks that a folder is its own just before it removes it. If the name is used again
+  in that instant, it can remove the new run's folder, but only if that's empty. That run then fails.
 - If the work folder can't be removed, the run warns, and can still succeed.
 - SIGINT, SIGTERM and SIGHUP stop a run, and it cleans up. One that's killed outright, as by
   SIGKILL, SIGQUIT or a second Ctrl-C, leaves its folder and its work folder behind. No later run

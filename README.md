@@ -169,10 +169,10 @@ trust the lengths in your job, the helper's measurements and what's in each piec
   name. A name can't have a `/`, or be `.` or `..`. Which other names are refused, and that a name
   changes no audio, gain or chapter, are only tested.
 - A piece is only listed if the helper exited with 0 and answered with the ordered length, and a
-  file was found just afterward. The run only removes a piece's file if that piece timed out. That
-  the right name is looked up, moved or removed is only tested.
-- After the last piece is moved in, each listed piece is found to be a file in the run's folder, and
-  then that folder is found to still have its name. Telling it from another folder is only tested.
+  file was found just afterward. A piece is only thrown away if it timed out. That the right name is
+  looked up, moved or removed is only tested.
+- Once the last piece is finished, each listed piece is found to be a file in the run's folder, and
+  that folder is found to still have its name. Telling it from another folder is only tested.
 - No piece is processed until every sample is in a measured piece, and each measurement counts for
   the piece that it was made of, at that piece's length.
 - An insert that's apart shares no piece with anything else, even in an overlap. For the halves of a
@@ -198,8 +198,8 @@ output has been written, and then it keeps the folder. If it fails, it tries to 
 unless it panics. The exit codes, that this is the folder which the report names, and that it's
 really gone after a failure are only tested.
 
-A helper is only ever given an `output` in the work folder. That runs leave each other's pieces
-alone is only tested.
+Only the work folder is ever removed with all that's below it. That runs and their helpers leave each
+other's pieces alone is only tested, and so is that a synced piece survives a power cut.
 
 ## What's only tested or checked
 The proofs stop at JSON. Reading the job and the helper's answers, rounding their levels, making one
@@ -207,7 +207,8 @@ block of a piece that has none, putting each clip's file name in a request, send
 writing the report are tested. So are the options, the choice of silences, the limit on helpers,
 timeouts, signals and stopping the helpers. The tests compare whole runs with a model that works a
 sample at a time, inject faults, join real WAV files, run one job from several folders, race runs for
-one name, and look for real processes left behind.
+one name, take a run's folder or pieces away as it goes, put runs inside each other, and look for
+real processes left behind.
 
 A proof can't follow the queues between the workers and the schedule. So every run checks that the
 pieces which the workers finished are exactly those in the schedule, and would panic if they
