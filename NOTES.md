@@ -42,7 +42,8 @@
   An insert parts it.
 - A piece that times out is divided near its middle in the same way, whether it was being measured
   or processed. Its halves go first, and halves from measuring stay apart for processing.
-- The run fails if a piece that's no longer than `--shortest` times out. That leaves out its overlap.
+- The run fails if a piece that's no longer than `--shortest` times out. That leaves out its
+  overlap.
 - Levels have two decimal places, from -1000 to 1000 dB, and a measured peak is rounded up.
 - If the rest, or an insert that's apart, has no loudness, it isn't turned up, but is turned down if
   a peak is past the limit.
@@ -54,12 +55,13 @@
 - What a helper started has 5 seconds to end after the helper does, which counts toward `--timeout`.
   Anything that's still running then is killed, and the helper has failed.
 - A piece has to be a file. A folder of that name, or a link, fails the run.
-- A run notices that its folder has lost its name when a piece is finished, so it may go on measuring
-  until then. A link to the folder, put in its place, doesn't count as the folder.
-- A run whose folder was moved cleans up inside it, but leaves the folder where it was put. If all of
-  `--out` was moved, its work folder stays there too, empty.
+- A run notices that its folder has lost its name when a piece is finished, so it may go on
+  measuring until then. A link to the folder, put in its place, doesn't count as the folder.
+- A run whose folder was moved cleans up inside it, but leaves the folder where it was put. If all
+  of `--out` was moved, its work folder stays there too, empty.
 - A failed run checks that a folder is its own just before it removes it. If the name is used again
-  in that instant, it can remove the new run's folder, but only if that's empty. That run then fails.
+  in that instant, it can remove the new run's folder, but only if that's empty. That run then
+  fails.
 - If the work folder can't be removed, the run warns, and can still succeed.
 - SIGINT, SIGTERM and SIGHUP stop a run, and it cleans up. One that's killed outright, as by
   SIGKILL, SIGQUIT or a second Ctrl-C, leaves its folder and its work folder behind. No later run

@@ -198,8 +198,8 @@ output has been written, and then it keeps the folder. If it fails, it tries to 
 unless it panics. The exit codes, that this is the folder which the report names, and that it's
 really gone after a failure are only tested.
 
-Only the work folder is ever removed with all that's below it. That runs and their helpers leave each
-other's pieces alone is only tested, and so is that a synced piece survives a power cut.
+Only the work folder is ever removed with all that's below it. That runs and their helpers leave
+each other's pieces alone is only tested, and so is that a synced piece survives a power cut.
 
 ## What's only tested or checked
 The proofs stop at JSON. Reading the job and the helper's answers, rounding their levels, making one

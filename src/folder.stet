@@ -190,6 +190,7 @@ pub fn Folder.remove(self) {
 // If this goes wrong it only warns, since a stray file isn't worth losing the finished pieces for.
 fn Folder.remove_work(self, durable: Bool) {
   claim before io.remove_tree(removed, _) { identical(removed, @work.path) }
+  claim before io.Folder.remove_tree(inside, _, _) { identical(inside, @work.opened) }
 
   {
     io.remove_tree(@work.path, durable)
