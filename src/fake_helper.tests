@@ -1,4 +1,4 @@
-// A helper for the simulated machine. The name that it's run by says how it misbehaves.
+// A helper for the simulated machine. The name that it's run by says how it behaves.
 import file_details
 import io
 import json { Json }
@@ -6,6 +6,37 @@ import system
 import tasks
 import ./loudness { Decibels }
 import ./model { Readings, Sample }
+
+// Every helper that a test can name. Each measures a sample a second, and takes `to_process` for
+// each one that it processes.
+table Helper   | meter: Meter | to_process: Duration | makes: Output | fault: Fault? {
+  good         | :steady      | 3s                   | :file         | none
+  quick        | :steady      | 0s                   | :file         | none
+  averaging    | :averaged    | 3s                   | :file         | none
+  block_meter  | :readings    | 3s                   | :file         | none
+  by_file      | :passages    | 3s                   | :file         | none
+  scripted     | :answers     | 3s                   | :file         | none
+  broken       | :steady      | 3s                   | :file         | :exits
+  hanging      | :steady      | 3s                   | :file         | :hangs
+  short        | :steady      | 3s                   | :file         | :drops_a_sample
+  forgetful    | :steady      | 3s                   | :nothing      | none
+  makes_folder | :steady      | 3s                   | :folder       | none
+  makes_link   | :steady      | 3s                   | :link         | none
+}
+
+// Where a helper gets a piece's loudness.
+type Meter =
+  | steady    // It's always -20 LUFS.
+  | averaged  // The recording is at -30 LUFS, and an insert is at -10.
+  | readings  // Each sample is a block, whose level is in readings.json.
+  | passages  // Each sample is a block, whose level and peak are in passages.json.
+  | answers   // The whole answer is in answers.json, under the index of the piece's first sample.
+
+// What a helper leaves at a request's `output`.
+type Output = file | nothing | folder | link
+
+// What goes wrong with the piece that has the loudest sample.
+type Fault = exits | hangs | drops_a_sample
 
 data Clip is Json { file: Text, start: Int, end: Int }
 
@@ -26,14 +57,13 @@ pub Written is Json
 // This sample peaks at -3 dB, the tenth of a sketch's insert at 0.5 dB, and every other at -10 dB.
 const loudest = Sample { file: "take.wav", index: 37 }
 
-// To the helper "meter", the recording is at -30 LUFS and an insert is at -10.
-fn loudness_of(samples: [Sample]) -> F64 {
+fn average_loudness(samples: [Sample]) -> F64 {
   inserted = F64(samples.count(sample => sample.file != "take.wav"))
   total = F64(samples.size)
   10.0 * ((0.1 * inserted + 0.001 * (total - inserted)) / total).log10()
 }
 
-// To the helper "block-meter", each sample is a block, and each file repeats the given readings.
+// Each sample is a block, and each file repeats the given readings.
 pub fn blocks_of(samples: [Sample], readings: Readings) -> List<Int?> {
   samples.map(sample => readings[sample.index % readings.size].map(level => Int(level)))
 }
@@ -45,7 +75,7 @@ pub fn peak_of(samples: [Sample]) -> Decibels {
 
 data Measurement is Json { loudness: F64, peak: Decibels, blocks: List<Int?>? }
 
-// To the helper "by-file", a file has these levels from the sample `from` on.
+// A file has these levels from the sample `from` on.
 pub data Passage { file: Text, from: Int = 0, loudness: Int, peak: Decibels }
 
 pub Passage is Json
@@ -63,60 +93,57 @@ fn measure_passages(kept: [Sample], passages: [Passage]) -> Measurement {
   }
 }
 
-fn measurement_of(kept: [Sample], name: Str) -> Text {
-  if name == "by-file" {
-    return json.encode(measure_passages(kept, json.decode<List<Passage>>(io.read("passages.json"))))
+fn Meter.answer_for(self, kept: [Sample]) -> Text {
+  steady = Measurement { loudness: -20.0, peak: peak_of(kept), blocks: none }
+  match self {
+    :steady => json.encode(steady)
+    :averaged => json.encode(Measurement { ..steady, loudness: average_loudness(kept) })
+    :readings => {
+      readings = json.decode<Readings>(io.read("readings.json"))
+      json.encode(Measurement { ..steady, blocks: blocks_of(kept, readings) })
+    }
+    :passages => {
+      passages = json.decode<List<Passage>>(io.read("passages.json"))
+      json.encode(measure_passages(kept, passages))
+    }
+    :answers => {
+      answers = json.decode<Map<Text, json.RawJson>>(io.read("answers.json"))
+      (answers.get("{kept[0].index}") else panic("the piece has an answer")).text()
+    }
   }
-
-  // This helper looks up its answer by the piece's first sample.
-  if name == "scripted" {
-    answers = json.decode<Map<Text, json.RawJson>>(io.read("answers.json"))
-    return (answers.get("{kept[0].index}") else panic("the piece has an answer")).text()
-  }
-
-  json.encode(Measurement {
-    loudness: if name == "meter" { loudness_of(kept) } else { -20.0 },
-    peak: peak_of(kept),
-    blocks: if name == "block-meter" {
-      blocks_of(kept, json.decode<Readings>(io.read("readings.json")))
-    } else {
-      none
-    },
-  })
 }
 
 pub fn run(name: Str) -> u8 {
-  answer(name) catch e { io.report(70, "{e}") }
+  helper = Helper.from_name(name) else panic("a test only names helpers that are in the table")
+  helper.answer() catch e { io.report(70, "{e}") }
 }
 
-fn answer(name: Str) -> u8 {
+fn Helper.answer(self) -> u8 {
   request = json.decode<Request>(io.read_stdin())
   samples = request.clips.flat_map(clip => model.samples_of(clip.file, clip.start, clip.end))
   kept = samples[request.trim_start..samples.size - request.trim_end]
-  has_loudest = kept.has(loudest)
-  if name == "broken" and has_loudest { return 3 }
+  fault = if kept.has(loudest) { @fault } else { none }
+  if fault == :exits { return 3 }
 
+  // If it's stopped as it works, this is left for the run to remove.
   output = request.output.map(file => system.any_path(file))
-  writes_file = name is not "forgetful" | "makes-folder" | "makes-link"
-  if output is some(file) and writes_file { io.save(file, "unfinished") }
+  if output is some(file) and @makes is :file { io.save(file, "unfinished") }
 
-  // It measures a sample a second, and processes one in three, or all at once if it's "quick".
-  hangs = name == "hanging" and has_loudest
-  time = 1s * kept.size * if output is none { 1 } else if name == "quick" { 0 } else { 3 }
-  if tasks.sleep(if hangs { 1000h } else { time }) is not :woke { return 1 }
+  time = (if output is none { 1s } else { @to_process }) * kept.size
+  if tasks.sleep(if fault == :hangs { 1000h } else { time }) is not :woke { return 1 }
 
   (some(file), some(gain)) = (output, request.gain_db) else {
-    Console.print(measurement_of(kept, name))
+    Console.print(@meter.answer_for(kept))
     return 0
   }
 
-  written = if name == "short" and has_loudest { samples[1..] } else { samples[..] }
-  if writes_file {
-    io.save(file, json.encode(Written { gain, samples: written }))
+  written = if fault == :drops_a_sample { samples[1..] } else { samples[..] }
+  match @makes {
+    :file => io.save(file, json.encode(Written { gain, samples: written }))
+    :nothing => {}
+    :folder => io.make_folders(file)
+    :link => file_details.make_symlink("nothing.wav", file)
   }
-
-  if name == "makes-folder" { io.make_folders(file) }
-  if name == "makes-link" { file_details.make_symlink("nothing.wav", file) }
 
   Console.print(`{"samples":` + "{written.size}}")
   0

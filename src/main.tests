@@ -113,7 +113,7 @@ test "the overall loudness doesn't depend on how the episode is divided" with sc
   division = each("--piece 1h", "--piece 40s", "--piece 7s", "--timeout 25s")
   with_tool(() => {
     // 10 log10((5 * 0.1 + 80 * 0.001) / 85)
-    report = report_of(master_with("--helper meter --loudness -20 {division}"))
+    report = report_of(master_with("--helper averaging --loudness -20 {division}"))
     expect report.loudness == -21.66 and report.peak == -3
     expect report.gain_db == 1.66 and not report.limited_by_peak
   })
@@ -203,7 +203,7 @@ test "the joined pieces, the chapters and the levels are the model's" (
     write_file("job.json", json.encode(edits))
     write_file("readings.json", json.encode(readings))
     result = master_with(
-      "--helper block-meter --piece {3 * piece}s --overlap {overlap}s --jobs {jobs} --timeout 20s"
+      "--helper block_meter --piece {3 * piece}s --overlap {overlap}s --jobs {jobs} --timeout 20s"
     )
     expect result.exit_code == if expected.is_empty() { 2 } else { 0 }
     if expected.is_empty() { return }
@@ -277,7 +277,7 @@ test "the same blocks give the model's gain, however they're divided and whateve
   with_tool(() => {
     write_file("readings.json", json.encode(readings))
     for division in ["--piece 1h", "--piece 7s --overlap 3s", "--timeout 40s"] {
-      report = report_of(master_with("--helper block-meter {division}"))
+      report = report_of(master_with("--helper block_meter {division}"))
       expect_levels_of(sample_episode(), readings, report)
     }
   })
@@ -288,7 +288,7 @@ fn master_passages(samples: Int, lists: Str, passages: [Passage], options: Str =
   start = `{"sample_rate":10,"recording":{"file":"take.wav","samples":`
   write_file("job.json", start + "{samples}},{lists}}")
   write_file("passages.json", json.encode(passages))
-  report_of(master_with("--helper by-file --piece 10s {options}"))
+  report_of(master_with("--helper by_file --piece 10s {options}"))
 }
 
 fn passage(file: Str, loudness: Int, peak: Decibels, from: Int = 0) -> Passage {
@@ -552,7 +552,7 @@ test "a name is used as it's typed, beside another episode's folder" with scenar
     write_file("ep13/job.json", job)
     write_file("passages.json", json.encode(passages))
     name = "2027-01-07_Ep13.v2"
-    report = report_of(run_command("ep13/job.json --helper by-file --out pieces/ --name {name}"))
+    report = report_of(run_command("ep13/job.json --helper by_file --out pieces/ --name {name}"))
     expect files_of(report, "pieces/{name}")
       == ["0-30", "30-100", "100-140", "140-190"].map(kept => "pieces/{name}/{kept}.wav")
     expect orders_of(report) == "0-30:0,0@0.00;30-100:0,0@6.00;100-140:0,0@-6.00;140-190:0,0@6.00;"
@@ -590,7 +590,7 @@ test "a name changes nothing but where the pieces are" (
 ) with scenarios {
   edits = sketch.job()
   if model.episode(edits).is_empty() { return }
-  options = "--helper block-meter --piece {3 * piece}s --timeout 20s"
+  options = "--helper block_meter --piece {3 * piece}s --timeout 20s"
   with_tool(() => {
     write_file("job.json", json.encode(edits))
     write_file("readings.json", json.encode(readings))
@@ -945,7 +945,7 @@ test "whatever becomes of the finished pieces, there's a list just if they're al
 }
 
 test "a folder, or a link to nothing, doesn't pass for a finished piece" with scenarios {
-  name = each("makes-folder", "makes-link")
+  name = each("makes_folder", "makes_link")
   with_tool(() => {
     expect master_with("--helper {name}")
       == failure(1, "couldn't process samples 0 to 85 of the episode: the helper wrote no file")
