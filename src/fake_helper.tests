@@ -54,23 +54,10 @@ pub data Written { gain: Decibels, samples: List<Sample> }
 
 pub Written is Json
 
-// This sample peaks at -3 dB, the tenth of a sketch's insert at 0.5 dB, and every other at -10 dB.
-const loudest = Sample { file: "take.wav", index: 37 }
-
 fn average_loudness(samples: [Sample]) -> F64 {
   inserted = F64(samples.count(sample => sample.file != "take.wav"))
   total = F64(samples.size)
   10.0 * ((0.1 * inserted + 0.001 * (total - inserted)) / total).log10()
-}
-
-// Each sample is a block, and each file repeats the given readings.
-pub fn blocks_of(samples: [Sample], readings: Readings) -> List<Int?> {
-  samples.map(sample => readings[sample.index % readings.size].map(level => Int(level)))
-}
-
-pub fn peak_of(samples: [Sample]) -> Decibels {
-  if samples.any(sample => sample.file.starts_with("insert-") and sample.index == 9) { return 0.5 }
-  if samples.has(loudest) { -3 } else { -10 }
 }
 
 data Measurement is Json { loudness: F64, peak: Decibels, blocks: List<Int?>? }
@@ -94,13 +81,13 @@ fn measure_passages(kept: [Sample], passages: [Passage]) -> Measurement {
 }
 
 fn Meter.answer_for(self, kept: [Sample]) -> Text {
-  steady = Measurement { loudness: -20.0, peak: peak_of(kept), blocks: none }
+  steady = Measurement { loudness: -20.0, peak: model.peak_of(kept), blocks: none }
   match self {
     :steady => json.encode(steady)
     :averaged => json.encode(Measurement { ..steady, loudness: average_loudness(kept) })
     :readings => {
       readings = json.decode<Readings>(io.read("readings.json"))
-      json.encode(Measurement { ..steady, blocks: blocks_of(kept, readings) })
+      json.encode(Measurement { ..steady, blocks: model.blocks_of(kept, readings) })
     }
     :passages => {
       passages = json.decode<List<Passage>>(io.read("passages.json"))
@@ -122,7 +109,7 @@ fn Helper.answer(self) -> u8 {
   request = json.decode<Request>(io.read_stdin())
   samples = request.clips.flat_map(clip => model.samples_of(clip.file, clip.start, clip.end))
   kept = samples[request.trim_start..samples.size - request.trim_end]
-  fault = if kept.has(loudest) { @fault } else { none }
+  fault = if kept.has(model.loudest) { @fault } else { none }
   if fault == :exits { return 3 }
 
   // If it's stopped as it works, this is left for the run to remove.

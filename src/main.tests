@@ -7,7 +7,6 @@ import sim
 import unix { SignalKind }
 import ./activity { Activity, Counts }
 import ./fake_helper { Passage, Written }
-import ./gains { LeveledInsert }
 import ./job { Insert, Recording }
 import ./loudness { Decibels }
 import ./model { Sample, Sketch }
@@ -214,7 +213,7 @@ test "the joined pieces, the chapters and the levels are the model's" (
     expect_overlaps_within(model.stretches(edits), overlap, report)
     rest = expected.filter(sample => model.apart_with(edits, sample) is none)
     expect_levels_of(rest, readings, report)
-    expect report.leveled_inserts == leveled_inserts_of(edits, readings)
+    expect report.leveled_inserts == model.leveled_inserts_of(edits, readings)
   })
 }
 
@@ -227,48 +226,13 @@ fn expect_overlaps_within(stretches: [Span], overlap: Int, report: Report) {
   }
 }
 
-data Leveled { loudness: Decibels?, peak: Decibels?, gain: Decibels, is_limited: Bool }
-
-// The model takes all that shares a gain at once, and knows nothing of pieces or overlaps.
-fn leveled_for(target: Level?, samples: [Sample], readings: model.Readings) -> Leveled {
-  if samples.is_empty() {
-    return Leveled { loudness: none, peak: none, gain: 0, is_limited: false }
-  }
-
-  blocks = fake_helper.blocks_of(samples, readings)
-  overall = model.meter(blocks.map(block => block.map(level => 100 * level)))
-    .map(units => Decibels.units(units))
-  wanted = if (target, overall) is (some(aim), some(level)) { aim - level } else { 0 }
-  peak = fake_helper.peak_of(samples)
-  Leveled { loudness: overall, peak, gain: min(wanted, -1 - peak), is_limited: wanted > -1 - peak }
-}
-
 fn expect_levels_of(rest: [Sample], readings: model.Readings, report: Report) {
-  expect leveled_for(-16, rest, readings) == Leveled {
+  expect model.leveled_for(model.default_target, rest, readings) == model.Leveled {
     loudness: report.loudness,
     peak: report.peak,
     gain: report.gain_db,
     is_limited: report.limited_by_peak,
   }
-}
-
-fn leveled_inserts_of(edits: Job, readings: model.Readings) -> List<LeveledInsert> {
-  episode = model.episode(edits)
-  model.stretches(edits).filter_map(stretch => {
-    insert = try model.apart_with(edits, episode[stretch.start])
-    target: Level? = if insert.level is :own { insert.target?.loudness else -16 } else { none }
-    leveled = leveled_for(target, episode[stretch.start..stretch.end], readings)
-    LeveledInsert {
-      file: insert.file,
-      at: stretch.start,
-      samples: insert.samples,
-      level: insert.level,
-      loudness: leveled.loudness.map(level => Level(level)),
-      peak: leveled.peak.map(level => Level(level)),
-      gain_db: leveled.gain,
-      limited_by_peak: leveled.is_limited,
-    }
-  })
 }
 
 test "the same blocks give the model's gain, however they're divided and whatever times out" (

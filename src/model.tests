@@ -1,7 +1,8 @@
 // A slow and obvious version of the spec, which works a sample at a time, and small jobs to try it
 // on. It calls nothing of the program's.
+import ./gains { LeveledInsert }
 import ./job { Insert, Job, Leveling, Mark, Recording, Target }
-import ./loudness { Decibels }
+import ./loudness { Decibels, Level }
 import ./span { Span }
 
 pub data Sample { file: Text, index: Int }
@@ -135,4 +136,63 @@ fn average_power(levels: [Int]) -> Int {
   var total = 0.0
   for level in levels { total += F64(10).pow(F64(level) / 1000.0) }
   (1000.0 * (total / F64(levels.size)).log10()).round().to_int() else panic("it's finite")
+}
+
+// Each sample is a block, and each file repeats the given readings.
+pub fn blocks_of(samples: [Sample], readings: Readings) -> List<Int?> {
+  samples.map(sample => readings[sample.index % readings.size].map(level => Int(level)))
+}
+
+// The recording's loudest sample.
+pub const loudest = Sample { file: "take.wav", index: 37 }
+
+// The peak is -3 dB at `loudest`, 0.5 dB at the tenth sample of a sketch's insert, and -10 dB at
+// any other.
+pub fn peak_of(samples: [Sample]) -> Decibels {
+  if samples.any(sample => sample.file.starts_with("insert-") and sample.index == 9) { return 0.5 }
+  if samples.has(loudest) { -3 } else { -10 }
+}
+
+pub const default_target: Level = -16
+const default_peak_limit: Level = -1
+
+pub data Leveled { loudness: Decibels?, peak: Decibels?, gain: Decibels, is_limited: Bool }
+
+// It takes all that shares a gain at once, and knows nothing of pieces or overlaps.
+pub fn leveled_for(target: Level?, samples: [Sample], readings: Readings) -> Leveled {
+  if samples.is_empty() {
+    return Leveled { loudness: none, peak: none, gain: 0, is_limited: false }
+  }
+
+  blocks = blocks_of(samples, readings)
+  overall =
+    meter(blocks.map(block => block.map(level => 100 * level))).map(units => Decibels.units(units))
+  wanted = if (target, overall) is (some(aim), some(level)) { aim - level } else { 0 }
+  peak = peak_of(samples)
+  headroom = default_peak_limit - peak
+  Leveled { loudness: overall, peak, gain: min(wanted, headroom), is_limited: wanted > headroom }
+}
+
+pub fn leveled_inserts_of(edits: Job, readings: Readings) -> List<LeveledInsert> {
+  samples = episode(edits)
+  stretches(edits).filter_map(stretch => {
+    insert = try apart_with(edits, samples[stretch.start])
+    target: Level? = if insert.level is :own {
+      insert.target?.loudness else default_target
+    } else {
+      none
+    }
+
+    leveled = leveled_for(target, samples[stretch.start..stretch.end], readings)
+    LeveledInsert {
+      file: insert.file,
+      at: stretch.start,
+      samples: insert.samples,
+      level: insert.level,
+      loudness: leveled.loudness.map(level => Level(level)),
+      peak: leveled.peak.map(level => Level(level)),
+      gain_db: leveled.gain,
+      limited_by_peak: leveled.is_limited,
+    }
+  })
 }
