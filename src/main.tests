@@ -6,17 +6,15 @@ import server/scenarios {
 import sim
 import unix { SignalKind }
 import ./activity { Activity, Counts }
-import ./fake_helper { Passage, Written }
+import ./fake_helper
 import ./job { Insert, Recording }
 import ./loudness { Decibels }
 import ./model { Sample, Sketch }
-
-// The episode has 85 samples: 5 of intro, and then 0 to 10, 20 to 90 of the recording.
-const sample_job = `{"sample_rate":1,"recording":{"file":"take.wav","samples":100},`
-  + `"cuts":[{"start":10,"end":20},{"start":90,"end":100}],`
-  + `"inserts":[{"at":0,"file":"intro.wav","samples":5}],`
-  + `"chapters":[{"at":15,"title":"News"},{"at":95,"title":"Bloopers"}],`
-  + `"silences":[{"start":47,"end":50}]}`
+import ./scenes/support {
+  as_user, contents_of, end_of, expect_levels_of, expect_only_pieces_below, expect_orders,
+  expect_plays, failure, files_below, master_passages, master_with, names_in, passage, report_of,
+  sample_episode, sample_job, slow_ep12, wait_for_result,
+}
 
 with Activity = Counts {}
 
@@ -36,52 +34,6 @@ fn with_tool(scene: fn()) {
     other_programs: name => run_helper(name),
     scene,
   )
-}
-
-fn master_with(options: Str) -> CommandResult { run_command("job.json --out out {options}") }
-
-fn report_of(result: CommandResult) -> Report {
-  expect result.exit_code == 0
-  json.decode<Report>(result.stdout) catch e { panic("the report can't be read: {e}") }
-}
-
-// Joins the pieces as the report says, and checks that each was given the gain that's listed for
-// it, which has to be that of its insert, or else that of the rest.
-fn joined(report: Report) -> List<Sample> {
-  var samples = List<Sample>()
-  for piece in report.pieces {
-    written = json.try_decode<Written>(read_file(piece.file) else panic("{piece.file} is missing"))
-      else panic("{piece.file} is unfinished")
-    apart = report.leveled_inserts.first_where(each => each.at <= piece.at < each.at + each.samples)
-    expect piece.gain_db == (apart?.gain_db else report.gain_db)
-    expect written.gain == piece.gain_db and written.samples.size == piece.samples
-    expect piece.at == samples.size
-    samples.extend(written.samples[piece.trim_start..piece.samples - piece.trim_end])
-  }
-
-  expect samples.size == report.samples
-  samples
-}
-
-fn sample_episode() -> List<Sample> {
-  model.samples_of("intro.wav", 0, 5)
-    + model.samples_of("take.wav", 0, 10)
-    + model.samples_of("take.wav", 20, 90)
-}
-
-fn files_in_out() -> List<Text> {
-  main_host().edit_disk(disk => disk.files.keys()).filter(name => name.starts_with("out/"))
-}
-
-// Unlike `files_in_out`, this sees a folder that's empty.
-fn names_in_out() -> List<Text> { names_in("out") }
-
-fn names_in(folder: Path) -> List<Text> {
-  main_host().run_function(() => io.list_names(folder) catch e { panic("it can't be listed: {e}") })
-}
-
-fn failure(exit_code: Int, message: Str) -> CommandResult {
-  CommandResult { exit_code, stderr: "mastering: {message}\n" }
 }
 
 test "a whole run, and all that it prints" with scenarios {
@@ -130,7 +82,7 @@ fn master_measured_as(samples: Int, answers: [Str]) -> CommandResult {
 fn expect_leveled(result: CommandResult, level: Level?, gain: Decibels) {
   report = report_of(result)
   expect report.loudness == level and report.gain_db == gain
-  expect joined(report) == model.samples_of("take.wav", 0, report.samples)
+  expect_plays(report, model.samples_of("take.wav", 0, report.samples))
 }
 
 test "room tone doesn't make the talk too loud" with scenarios {
@@ -176,16 +128,18 @@ test "a block that has a level needs a peak" with scenarios {
 test "pieces that time out in either stage are subdivided, and leave no file" with scenarios {
   with_tool(() => {
     report = report_of(master_with("--helper good --timeout 25s --overlap 4s"))
-    expect report.gain_db == 2 and joined(report) == sample_episode()
+    expect report.gain_db == 2
+    expect_plays(report, sample_episode())
     expect report.pieces.size > 10
-    expect files_in_out().sorted() == report.pieces.map(piece => piece.file).sorted()
+    expect_only_pieces_below("out", report)
   })
 }
 
 test "halves from measuring stay apart for processing" with scenarios {
   with_tool(() => {
     report = report_of(master_with("--helper quick --timeout 50s"))
-    expect report.pieces.map(piece => piece.at) == [0, 43] and joined(report) == sample_episode()
+    expect report.pieces.map(piece => piece.at) == [0, 43]
+    expect_plays(report, sample_episode())
   })
 }
 
@@ -207,7 +161,7 @@ test "the joined pieces, the chapters and the levels are the model's" (
     expect result.exit_code == if expected.is_empty() { 2 } else { 0 }
     if expected.is_empty() { return }
     report = report_of(result)
-    expect joined(report) == expected
+    expect_plays(report, expected)
     expect report.chapters.map(chapter => chapter.at)
       == edits.chapters.filter_map(mark => model.chapter_position(edits, mark.at)).sorted()
     expect_overlaps_within(model.stretches(edits), overlap, report)
@@ -220,18 +174,8 @@ test "the joined pieces, the chapters and the levels are the model's" (
 fn expect_overlaps_within(stretches: [Span], overlap: Int, report: Report) {
   for piece in report.pieces {
     stretch = stretches.first_where(each => each.has(piece.at)) else panic("it's in the episode")
-    end = piece.at + piece.samples - piece.trim_start - piece.trim_end
     expect piece.trim_start == min(overlap, piece.at - stretch.start)
-    expect piece.trim_end == min(overlap, stretch.end - end)
-  }
-}
-
-fn expect_levels_of(rest: [Sample], readings: model.Readings, report: Report) {
-  expect model.leveled_for(model.default_target, rest, readings) == model.Leveled {
-    loudness: report.loudness,
-    peak: report.peak,
-    gain: report.gain_db,
-    is_limited: report.limited_by_peak,
+    expect piece.trim_end == min(overlap, stretch.end - end_of(piece))
   }
 }
 
@@ -247,35 +191,14 @@ test "the same blocks give the model's gain, however they're divided and whateve
   })
 }
 
-// Masters a recording in pieces of 100 samples. `lists` is the rest of the job.
-fn master_passages(samples: Int, lists: Str, passages: [Passage], options: Str = "") -> Report {
-  start = `{"sample_rate":10,"recording":{"file":"take.wav","samples":`
-  write_file("job.json", start + "{samples}},{lists}}")
-  write_file("passages.json", json.encode(passages))
-  report_of(master_with("--helper by_file --piece 10s {options}"))
-}
-
-fn passage(file: Str, loudness: Int, peak: Decibels, from: Int = 0) -> Passage {
-  Passage { file, from, loudness, peak }
-}
-
-// Lists the pieces as start-end:trim_start,trim_end@gain, once their files have been checked.
-fn orders_of(report: Report) -> Text {
-  _ = joined(report)
-  report.pieces
-    .map(piece => {
-      end = piece.at + piece.samples - piece.trim_start - piece.trim_end
-      "{piece.at}-{end}:{piece.trim_start},{piece.trim_end}@{piece.gain_db};"
-    })
-    .join("")
-}
-
 test "an intro that's kept doesn't hold the talk back" with scenarios {
   lists = `"inserts":[{"at":0,"file":"intro.wav","samples":30,"level":"keep"}]`
   passages = [passage("take.wav", -26, -12), passage("intro.wav", -14, -1.5)]
   with_tool(() => {
-    expect orders_of(master_passages(200, lists, passages))
-      == "0-30:0,0@0.00;30-130:0,10@10.00;130-230:10,0@10.00;"
+    expect_orders(
+      master_passages(200, lists, passages),
+      "0-30:0,0@0.00;30-130:0,10@10.00;130-230:10,0@10.00;",
+    )
   })
 }
 
@@ -288,8 +211,10 @@ test "an ad in a cut gets its own gain, and the talk on both sides gets one" wit
     passage("ad.wav", -12, -3),
   ]
   with_tool(() => {
-    expect orders_of(master_passages(140, lists, passages))
-      == "0-60:0,0@6.04;60-100:0,0@-4.00;100-160:0,0@6.04;"
+    expect_orders(
+      master_passages(140, lists, passages),
+      "0-60:0,0@6.04;60-100:0,0@-4.00;100-160:0,0@6.04;",
+    )
   })
 }
 
@@ -306,8 +231,10 @@ test "inserts of every level can play one after another" with scenarios {
     passage("outro.wav", -14, -2),
   ]
   with_tool(() => {
-    expect orders_of(master_passages(50, lists, passages))
-      == "0-20:0,0@7.00;20-40:0,0@-1.50;40-100:0,0@5.00;100-120:0,0@-6.50;"
+    expect_orders(
+      master_passages(50, lists, passages),
+      "0-20:0,0@7.00;20-40:0,0@-1.50;40-100:0,0@5.00;100-120:0,0@-6.50;",
+    )
   })
 }
 
@@ -321,8 +248,10 @@ test "a long insert is divided and gated by itself, and so is the talk after it"
     passage("promo.wav", -18, -7, from: 200),
   ]
   with_tool(() => {
-    expect orders_of(master_passages(200, lists, passages, "--overlap 8s"))
-      == "0-100:0,80@2.00;100-200:80,60@2.00;200-260:80,0@2.00;260-375:0,80@6.00;375-460:80,0@6.00;"
+    expect_orders(
+      master_passages(200, lists, passages, "--overlap 8s"),
+      "0-100:0,80@2.00;100-200:80,60@2.00;200-260:80,0@2.00;260-375:0,80@6.00;375-460:80,0@6.00;",
+    )
   })
 }
 
@@ -334,7 +263,7 @@ test "an episode may have no rest, and one file may be leveled in two ways" with
   passages = [passage("ad.wav", -25, -12), passage("hush.wav", -80, -65)]
   with_tool(() => {
     report = master_passages(50, lists, passages, "--loudness=-19")
-    expect orders_of(report) == "0-20:0,0@6.00;20-40:0,0@0.00;40-45:0,0@0.00;"
+    expect_orders(report, "0-20:0,0@6.00;20-40:0,0@0.00;40-45:0,0@0.00;")
     expect report.loudness is none and report.peak is none and report.samples == 45
     expect report.gain_db == 0 and not report.limited_by_peak
   })
@@ -345,12 +274,16 @@ test "the halves of an insert that times out, in either stage, get its gain" wit
   passages = [passage("take.wav", -23, -10), passage("ad.wav", -13, -2)]
   with_tool(() => {
     // The helper takes 100 s to measure the ad, and 300 s to process it.
-    expect orders_of(master_passages(80, lists, passages, "--timeout 200s"))
-      == "0-40:0,0@7.00;40-90:0,10@-3.00;90-140:10,0@-3.00;140-180:0,0@7.00;"
-    expect orders_of(master_passages(80, lists, passages, "--timeout 90s --shortest 1s"))
-      == "0-20:0,10@7.00;20-40:10,0@7.00;"
+    expect_orders(
+      master_passages(80, lists, passages, "--timeout 200s"),
+      "0-40:0,0@7.00;40-90:0,10@-3.00;90-140:10,0@-3.00;140-180:0,0@7.00;",
+    )
+    expect_orders(
+      master_passages(80, lists, passages, "--timeout 90s --shortest 1s"),
+      "0-20:0,10@7.00;20-40:10,0@7.00;"
         + "40-65:0,10@-3.00;65-90:10,10@-3.00;90-115:10,10@-3.00;115-140:10,0@-3.00;"
-        + "140-160:0,10@7.00;160-180:10,0@7.00;"
+        + "140-160:0,10@7.00;160-180:10,0@7.00;",
+    )
   })
 }
 
@@ -360,10 +293,8 @@ test "a silence that a cut splits counts as one, until an insert parts it" with 
     + `"inserts":[{"at":128,"file":"ad.wav","samples":4}]`
   passages = [passage("take.wav", -26, -12), passage("ad.wav", -26, -12)]
   with_tool(() => {
-    expect orders_of(master_passages(230, split, passages))
-      == "0-112:0,10@10.00;112-200:10,0@10.00;"
-    expect orders_of(master_passages(220, parted, passages))
-      == "0-102:0,10@10.00;102-204:10,0@10.00;"
+    expect_orders(master_passages(230, split, passages), "0-112:0,10@10.00;112-200:10,0@10.00;")
+    expect_orders(master_passages(220, parted, passages), "0-102:0,10@10.00;102-204:10,0@10.00;")
   })
 }
 
@@ -372,7 +303,7 @@ test "silences that a cut brings together count as one for a piece that times ou
     `"cuts":[{"start":62,"end":92}],` + `"silences":[{"start":56,"end":62},{"start":92,"end":109}]`
   with_tool(() => {
     report = master_passages(150, lists, [passage("take.wav", -26, -12)], "--timeout 300s")
-    expect orders_of(report) == "0-67:0,10@10.00;67-120:10,0@10.00;"
+    expect_orders(report, "0-67:0,10@10.00;67-120:10,0@10.00;")
   })
 }
 
@@ -397,7 +328,7 @@ test "as many helpers run at once as --jobs says, and no more" with scenarios {
   (option, jobs) = each(("--jobs 1", 1), ("--jobs 2", 2), ("", 4), ("--jobs 6", 6))
   with_tool(() => {
     report = report_of(master_with("--helper good --piece 10s {option}"))
-    expect joined(report) == sample_episode()
+    expect_plays(report, sample_episode())
     expect Activity.most() == jobs and Activity.now() == 0
   })
 }
@@ -419,20 +350,16 @@ const job_with_every_kind_of_name =
     + `"inserts":[{"at":0,"file":"../intro.wav","samples":5},`
     + `{"at":50,"file":"/ads/a.wav","samples":5},{"at":50,"file":"store://ads/b.wav","samples":5}]}`
 
-// The files that the helper was asked to play, in the episode's order.
-fn files_played(report: Report) -> List<Text> {
-  var files = joined(report).map(sample => sample.file)
-  files.dedup()
-  files
-}
-
 test "a relative name starts from the job's folder" with scenarios {
   with_tool(() => {
     write_file("shows/ep2/job.json", job_with_every_kind_of_name)
     report = report_of(run_command("shows/ep2/job.json --helper good --out out --piece 10s"))
-    expect files_played(report)
-      == ["shows/ep2/../intro.wav", "shows/ep2/take.wav", "/ads/a.wav", "store://ads/b.wav"]
-    expect files_in_out() == [report.pieces[0].file]
+    episode = model.samples_of("shows/ep2/../intro.wav", 0, 5)
+      + model.samples_of("shows/ep2/take.wav", 0, 50)
+      + model.samples_of("/ads/a.wav", 0, 5)
+      + model.samples_of("store://ads/b.wav", 0, 5)
+    expect_plays(report, episode)
+    expect files_below("out") == [report.pieces[0].file]
   })
 }
 
@@ -466,8 +393,9 @@ test "wherever the job is, the helper gets the model's name for every file" (
     }
 
     report = report_of(run_command("{job_path} --helper good --out out --piece 1s"))
-    expect joined(report) == model.episode(edits)
+    episode = model.episode(edits)
       .map(sample => Sample { ..sample, file: model.name_for_helper(job_path, sample.file) })
+    expect_plays(report, episode)
   })
 }
 
@@ -475,29 +403,23 @@ test "two runs at once in one folder each get their own pieces" with scenarios {
   with_tool(() => {
     other = start_command("job.json --out out --helper good --piece 20s --loudness -30")
     report = report_of(master_with("--helper good --piece 20s"))
-    expect other.wait_for_exit(1h) == 0
-    other_report = report_of(CommandResult { stdout: other.stdout() })
-    expect report.gain_db == 2 and joined(report) == sample_episode()
-    expect other_report.gain_db == -10 and joined(other_report) == sample_episode()
+    other_report = report_of(wait_for_result(other))
+    expect report.gain_db == 2
+    expect_plays(report, sample_episode())
+    expect other_report.gain_db == -10
+    expect_plays(other_report, sample_episode())
   })
-}
-
-// Lists the pieces' files, once it's checked that they're all that `folder` holds.
-fn files_of(report: Report, folder: Str) -> List<Text> {
-  listed = report.pieces.map(piece => piece.file)
-  files = main_host().edit_disk(disk => disk.files.keys())
-  expect files.filter(file => file.starts_with("{folder}/")).sorted() == listed.sorted()
-  listed
 }
 
 test "a named run's pieces are in the folder of that name" with scenarios {
   with_tool(() => {
     lists = `"cuts":[{"start":40,"end":60}],"chapters":[{"at":50,"title":"News"}]`
     report = master_passages(220, lists, [passage("take.wav", -26, -12)], "--name ep12")
-    expect files_of(report, "out/ep12") == ["out/ep12/0-100.wav", "out/ep12/100-200.wav"]
-    expect orders_of(report) == "0-100:0,10@10.00;100-200:10,0@10.00;"
+    expect_only_pieces_below("out/ep12", report)
+    expect report.pieces.map(piece => piece.file) == ["out/ep12/0-100.wav", "out/ep12/100-200.wav"]
+    expect_orders(report, "0-100:0,10@10.00;100-200:10,0@10.00;")
     expect report.chapters.map(chapter => chapter.time) == ["00:00:04.000"]
-    expect names_in_out() == ["ep12"]
+    expect names_in("out") == ["ep12"]
   })
 }
 
@@ -517,9 +439,10 @@ test "a name is used as it's typed, beside another episode's folder" with scenar
     write_file("passages.json", json.encode(passages))
     name = "2027-01-07_Ep13.v2"
     report = report_of(run_command("ep13/job.json --helper by_file --out pieces/ --name {name}"))
-    expect files_of(report, "pieces/{name}")
+    expect_only_pieces_below("pieces/{name}", report)
+    expect report.pieces.map(piece => piece.file)
       == ["0-30", "30-100", "100-140", "140-190"].map(kept => "pieces/{name}/{kept}.wav")
-    expect orders_of(report) == "0-30:0,0@0.00;30-100:0,0@6.00;100-140:0,0@-6.00;140-190:0,0@6.00;"
+    expect_orders(report, "0-30:0,0@0.00;30-100:0,0@6.00;100-140:0,0@-6.00;140-190:0,0@6.00;")
     expect report.chapters.map(chapter => chapter.at) == [140]
     expect read_file("pieces/ep12/0-100.wav") == "another episode"
   })
@@ -533,7 +456,9 @@ test "a name may have 1 to 64 characters, and holds the halves of a piece too" w
     write_file("job.json", `{"sample_rate":10,"recording":{"file":"take.wav","samples":120}}`)
     result = run_command("job.json --helper good --out show/pieces --name {name} --timeout 200s")
     folder = "show/pieces/{name}"
-    expect files_of(report_of(result), folder) == ["{folder}/0-60.wav", "{folder}/60-120.wav"]
+    report = report_of(result)
+    expect_only_pieces_below(folder, report)
+    expect report.pieces.map(piece => piece.file) == ["{folder}/0-60.wav", "{folder}/60-120.wav"]
   })
 }
 
@@ -564,7 +489,8 @@ test "a name changes nothing but where the pieces are" (
     expect random_folder.starts_with("out/run-")
     expect named
       == CommandResult { ..unnamed, stdout: unnamed.stdout.replace(random_folder, "out/ep12") }
-    for file in files_of(report_of(named), "out/ep12") {
+    expect_only_pieces_below("out/ep12", report_of(named))
+    for file in files_below("out/ep12") {
       expect read_file(file) == read_file(file.replace("out/ep12", random_folder))
     }
   })
@@ -579,7 +505,7 @@ test "a name that's taken is refused, and the earlier run's pieces are kept" wit
     earlier = report_of(master_with("--helper good --name ep12"))
     expect master_with("--helper {second_helper} --name ep12 --loudness -30")
       == failure(2, name_is_taken)
-    expect joined(earlier) == sample_episode()
+    expect_plays(earlier, sample_episode())
   })
 }
 
@@ -592,8 +518,9 @@ test "of several runs at once with one name, only the first gets it" with scenar
     wait(delay)
     runs = [first, start_command("{command} --loudness -30"), start_command("{command} -j 1")]
     expect runs.map(each => each.wait_for_exit(1h)) == [0, 2, 2]
-    report = report_of(CommandResult { stdout: runs[0].stdout() })
-    expect report.gain_db == 2 and joined(report) == sample_episode()
+    report = report_of(wait_for_result(runs[0]))
+    expect report.gain_db == 2
+    expect_plays(report, sample_episode())
   })
 }
 
@@ -604,7 +531,7 @@ test "whatever fails, two runs with one name never both have it" with scenarios 
     exit_codes = runs.map(each => each.wait_for_exit(1h))
     expect exit_codes != [0, 0]
     if exit_codes.find(0) is some(winner) {
-      expect joined(report_of(CommandResult { stdout: runs[winner].stdout() })) == sample_episode()
+      expect_plays(report_of(wait_for_result(runs[winner])), sample_episode())
     }
   }))
 }
@@ -613,25 +540,17 @@ test "a named run that fails or is stopped frees its name, and no other" with sc
   with_tool(() => {
     earlier = report_of(master_with("--helper good --name ep1"))
     expect master_with("--helper short --name ep12").exit_code == 1
-    expect names_in_out() == ["ep1"]
+    expect names_in("out") == ["ep1"]
 
     process = start_command("job.json --out out --helper good --name ep12 --piece 10s")
     wait(50s)
     process.signal(:int)
-    expect process.wait_for_exit(5s) == 130 and names_in_out() == ["ep1"]
+    expect process.wait_for_exit(5s) == 130 and names_in("out") == ["ep1"]
 
-    expect joined(report_of(master_with("--helper good --name ep12"))) == sample_episode()
-    expect joined(earlier) == sample_episode()
+    expect_plays(report_of(master_with("--helper good --name ep12")), sample_episode())
+    expect_plays(earlier, sample_episode())
   })
 }
-
-// Does what the user might do to the disk while a run is going.
-fn as_user<E>(change: fn() fails E) {
-  main_host().run_function(() => change() catch _ { panic("the user's change failed") })
-}
-
-// It measures for about 20 s, and processes for 60 s more.
-const slow_ep12 = "job.json --out out --name ep12 --piece 10s --helper good --loudness -30"
 
 // It has the same file names and another gain, and is done in about 12 s.
 const quick_ep12 = "job.json --out out --name ep12 --piece 10s --helper quick --jobs 12"
@@ -645,17 +564,10 @@ test "a run whose name is used again neither overwrites nor removes the new piec
     second = report_of(run_command(quick_ep12))
     if is_stopped { first.signal(:term) }
     exit_code = first.wait_for_exit(1h)
-    expect joined(second) == sample_episode()
+    expect_plays(second, sample_episode())
     expect exit_code == (if is_stopped { 143 } else { 1 }) and first.stdout() == ""
-    expect names_in_out() == ["ep12"]
+    expect names_in("out") == ["ep12"]
   })
-}
-
-// Every file below a folder, with its contents.
-fn contents_of(folder: Str) -> Map<Text, List<u8>> {
-  var files = main_host().edit_disk(disk => copy disk.files)
-  files.retain((name, _) => name.starts_with("{folder}/"))
-  files
 }
 
 // The ways in which out/ep12 can stop being the folder that a run made.
@@ -703,10 +615,10 @@ test "however and whenever a run loses its folder, it fails, and changes nothing
     expect first.wait_for_exit(1h) == (if is_stopped { 143 } else { 1 }) and first.stdout() == ""
     expect contents_of("moved").is_empty() and contents_of("out/moved").is_empty()
     if second is some(process) {
-      expect process.wait_for_exit(1h) == 0
-      report = report_of(CommandResult { stdout: process.stdout() })
-      expect joined(report) == sample_episode() and files_in_out().size == report.pieces.size
-      expect names_in_out().filter(name => name != "moved") == ["ep12"]
+      report = report_of(wait_for_result(process))
+      expect_plays(report, sample_episode())
+      expect_only_pieces_below("out", report)
+      expect names_in("out").filter(name => name != "moved") == ["ep12"]
     } else {
       expect contents_of("out") == left
     }
@@ -732,8 +644,8 @@ test "a name may be used again between any two of a run's file operations" with 
     // So no operation was left out.
     if operation == 80 { expect removed is none }
     pieces = removed else return
-    expect files_in_out() == ["out/ep12/0-85.wav"] and read_file("out/ep12/0-85.wav") == "new"
-    expect names_in_out() == ["ep12"]
+    expect files_below("out") == ["out/ep12/0-85.wav"] and read_file("out/ep12/0-85.wav") == "new"
+    expect names_in("out") == ["ep12"]
 
     // It can only succeed if it was done before its folder was removed.
     expect result.stdout == "" or pieces.has("out/ep12/0-85.wav")
@@ -748,7 +660,7 @@ test "a run that's stopped leaves a finished run that's inside its folder" with 
       report_of(run_command("job.json --out out/ep12 --name promo --helper quick --piece 10s"))
     outer.signal(:term)
     expect outer.wait_for_exit(1h) == 143
-    expect joined(promo) == sample_episode()
+    expect_plays(promo, sample_episode())
     expect outer.stderr()
       == "mastering: interrupted\nmastering: out/ep12 stays, since it has other folders in it\n"
   })
@@ -775,7 +687,7 @@ test "wherever a run is put inside another, and however that ends, it keeps its 
     )
     if ending is :output_lost { outer.close_output() }
     wait(500ms * at)
-    [work, "ep12"] = names_in_out() else panic("the outer run has two folders")
+    [work, "ep12"] = names_in("out") else panic("the outer run has two folders")
     out = "out/{if nesting.is_in_work_folder { work } else { "ep12" }}{nesting.below}"
     inner = start_command("job.json --out {out} --name promo --helper quick --piece 10s")
     if ending is :stopped {
@@ -795,13 +707,13 @@ test "wherever a run is put inside another, and however that ends, it keeps its 
     var listed = List<Text>()
     for process in [outer, inner] {
       if process.exit_code() != 0 { continue }
-      report = report_of(CommandResult { stdout: process.stdout() })
-      expect joined(report) == sample_episode()
+      report = report_of(wait_for_result(process))
+      expect_plays(report, sample_episode())
       listed.append(report.pieces.map(piece => piece.file))
     }
 
-    expect files_in_out().sorted() == listed.sorted()
-    expect names_in_out() == if listed.is_empty() { [] } else { ["ep12"] }
+    expect files_below("out") == listed.sorted()
+    expect names_in("out") == if listed.is_empty() { [] } else { ["ep12"] }
     expect outer.stderr().contains("out/ep12 stays")
       == (ending is not :succeeds and not nesting.is_in_work_folder)
   })
@@ -813,7 +725,8 @@ test "a run that has the name of another's piece is left alone, and fails that o
     wait(1s)
     inner =
       report_of(run_command("job.json --out out/ep12 --name 0-10.wav --helper quick --piece 10s"))
-    expect outer.wait_for_exit(1h) == 1 and joined(inner) == sample_episode()
+    expect outer.wait_for_exit(1h) == 1
+    expect_plays(inner, sample_episode())
     expect outer.stderr().starts_with(`mastering: "out/ep12/0-10.wav": it's a folder`)
   })
 }
@@ -830,7 +743,7 @@ test "a failed run removes the files in its folder, and leaves even an empty fol
     })
 
     process.signal(:int)
-    expect process.wait_for_exit(1h) == 130 and names_in_out() == ["ep12"]
+    expect process.wait_for_exit(1h) == 130 and names_in("out") == ["ep12"]
     expect names_in("out/ep12") == ["empty"]
   })
 }
@@ -841,8 +754,9 @@ test "a piece that the helper synced survives a power cut, and nothing else is l
     report = report_of(master_with("--helper good --name ep12 --piece 30s --timeout 70s"))
     losses = each(0..10)
     main_host().edit_disk(disk => disk.restart(losses))
-    expect joined(report) == sample_episode() and names_in_out() == ["ep12"]
-    expect files_in_out().size == report.pieces.size
+    expect_plays(report, sample_episode())
+    expect names_in("out") == ["ep12"]
+    expect_only_pieces_below("out", report)
   })
 }
 
@@ -851,7 +765,7 @@ test "there's no joining list if a piece is short or missing" with scenarios {
     prefix = "couldn't process samples 0 to 85 of the episode: the helper wrote"
     expect master_with("--helper short") == failure(1, "{prefix} 84 samples, and not 85")
     expect master_with("--helper forgetful") == failure(1, "{prefix} no file")
-    expect names_in_out().is_empty()
+    expect names_in("out").is_empty()
   })
 }
 
@@ -863,7 +777,7 @@ test "there's no joining list if a finished piece is deleted during the run" wit
     as_user(() => io.remove("out/ep12/0-10.wav"))
     expect process.wait_for_exit(1h) == 1 and process.stdout() == ""
     expect process.stderr() == "mastering: out/ep12/0-10.wav is no longer a file\n"
-    expect names_in_out().is_empty()
+    expect names_in("out").is_empty()
   })
 }
 
@@ -890,7 +804,7 @@ test "whatever becomes of the finished pieces, there's a list just if they're al
     process = start_command(slow_ep12)
     wait(55s + 400ms * at)
     var gone = List<Text>()
-    for i, file in contents_of("out/ep12").keys().sorted() {
+    for i, file in files_below("out/ep12") {
       mishap = mishaps[i] else continue
       damage(file, mishap)
       if mishap is not :emptied { gone.push(file) }
@@ -898,12 +812,12 @@ test "whatever becomes of the finished pieces, there's a list just if they're al
 
     expect process.wait_for_exit(1h) == if gone.is_empty() { 0 } else { 1 }
     if gone.is_empty() {
-      report = report_of(CommandResult { stdout: process.stdout() })
+      report = report_of(wait_for_result(process))
       expect report.pieces.all(piece => read_file(piece.file) is not none)
     } else {
       named = process.stderr().words().filter(word => word.ends_with(".wav"))
       expect named.sorted().join(" ") == gone.join(" ")
-      expect process.stdout() == "" and files_in_out().is_empty()
+      expect process.stdout() == "" and files_below("out").is_empty()
     }
   })
 }
@@ -913,7 +827,7 @@ test "a folder, or a link to nothing, doesn't pass for a finished piece" with sc
   with_tool(() => {
     expect master_with("--helper {name}")
       == failure(1, "couldn't process samples 0 to 85 of the episode: the helper wrote no file")
-    expect names_in_out().is_empty()
+    expect names_in("out").is_empty()
   })
 }
 
@@ -925,7 +839,7 @@ test "a helper that fails or always hangs fails the run" with scenarios {
     )
     expect master_with("--helper hanging --piece 40s")
       == failure(1, "samples 32 to 37 of the episode timed out, and are too few to subdivide")
-    expect names_in_out().is_empty()
+    expect names_in("out").is_empty()
   })
 }
 
@@ -947,15 +861,16 @@ test "a signal stops the run, and removes its pieces but not an earlier run's" w
     earlier = report_of(master_with("--helper good"))
     process = start_command("job.json --out out --helper good --piece 10s")
     wait(delay)
-    expect (files_in_out().size > 1) == has_files
+    expect (files_below("out").size > 1) == has_files
     process.signal(signal)
     expect process.wait_for_exit(5s) == exit_code
     expect process.stdout() == "" and process.stderr() == "mastering: interrupted\n"
 
     // A helper that was left running would write its piece in this time.
     wait(5m)
-    expect files_in_out() == [earlier.pieces[0].file] and joined(earlier) == sample_episode()
-    expect names_in_out().size == 1
+    expect files_below("out") == [earlier.pieces[0].file]
+    expect_plays(earlier, sample_episode())
+    expect names_in("out").size == 1
   })
 }
 
@@ -964,7 +879,7 @@ test "if the joining list can't be printed, the run fails and removes its pieces
     process = start_command("job.json --out out --helper good")
     process.close_output()
     expect process.wait_for_exit(1h) == 3
-    expect names_in_out().is_empty()
+    expect names_in("out").is_empty()
   })
 }
 
@@ -974,7 +889,7 @@ test "if the disk fails as a run makes its folder, none is left behind" with sce
     syncs = each(0, 1)
     main_host().edit_disk(disk => { disk.syncs_before_failure = syncs })
     expect master_with("--helper good").exit_code == 2
-    expect names_in_out() == ["notes.txt"]
+    expect names_in("out") == ["notes.txt"]
   })
 }
 
@@ -983,7 +898,8 @@ test "whatever fails, a joining list that's printed is right" with scenarios {
     result = master_with("--helper good --piece 30s --timeout 70s")
     if result.exit_code == 0 {
       report = report_of(result)
-      expect report.gain_db == 2 and joined(report) == sample_episode()
+      expect report.gain_db == 2
+      expect_plays(report, sample_episode())
     }
   }))
 }
