@@ -1,14 +1,15 @@
-// These tests run the real main on a simulated machine.
+// These tests run the real main on a simulated machine. They try whole runs and the command line,
+// and scenes/ has a file for each other subject.
 import file_details
+import sim
+import system
+import unix { SignalKind }
 import server/scenarios {
   CommandResult, main_host, read_file, run_command, start_command, wait, write_file,
 }
-import sim
-import unix { SignalKind }
 import ./activity { Activity, Counts }
 import ./fake_helper
 import ./job { Insert, Recording }
-import ./loudness { Decibels }
 import ./model { Sample, Sketch }
 import ./scenes/support {
   as_user, contents_of, end_of, expect_levels_of, expect_only_pieces_below, expect_orders,
@@ -26,7 +27,8 @@ fn run_helper(name: Str) -> u8 {
   exit_code
 }
 
-fn with_tool(scene: fn()) {
+// Runs a scene on a machine that has the sample job in job.json, and every fake helper.
+pub fn with_tool(scene: fn()) {
   scenarios.run(
     main,
     autostart: false,
@@ -50,96 +52,6 @@ test "a whole run, and all that it prints" with scenarios {
         + `{"file":"RUN/43-85.wav","at":43,"samples":43,"trim_start":1,"trim_end":0,"gain_db":2.00}`
         + `],"chapters":[{"at":15,"time":"00:00:15.000","title":"News"}],`
         + `"dropped_chapters":[{"at":95,"title":"Bloopers"}]}`
-  })
-}
-
-test "the options choose the target and the limit" with scenarios {
-  with_tool(() => {
-    expect report_of(master_with("--helper good --loudness -23.5")).gain_db == -3.5
-    expect report_of(master_with("--helper good --peak-limit -2.25")).gain_db == 0.75
-  })
-}
-
-test "the overall loudness doesn't depend on how the episode is divided" with scenarios {
-  division = each("--piece 1h", "--piece 40s", "--piece 7s", "--timeout 25s")
-  with_tool(() => {
-    // 10 log10((5 * 0.1 + 80 * 0.001) / 85)
-    report = report_of(master_with("--helper averaging --loudness -20 {division}"))
-    expect report.loudness == -21.66 and report.peak == -3
-    expect report.gain_db == 1.66 and not report.limited_by_peak
-  })
-}
-
-// Masters a recording in pieces of 100 samples, whose measurements are given.
-fn master_measured_as(samples: Int, answers: [Str]) -> CommandResult {
-  recording = Recording { file: "take.wav", samples }
-  write_file("job.json", json.encode(Job { sample_rate: 10, recording }))
-  members = List.filled_by(answers.size, i => "\"{100 * i}\":{answers[i]}")
-  write_file("answers.json", "\{{members.join(",")}}")
-  master_with("--helper scripted --piece 10s")
-}
-
-fn expect_leveled(result: CommandResult, level: Level?, gain: Decibels) {
-  report = report_of(result)
-  expect report.loudness == level and report.gain_db == gain
-  expect_plays(report, model.samples_of("take.wav", 0, report.samples))
-}
-
-test "room tone doesn't make the talk too loud" with scenarios {
-  talk = `{"loudness":-20,"peak":-10}`
-  room_tone = `{"loudness":-58,"peak":-45}`
-  with_tool(() => expect_leveled(master_measured_as(200, [talk, room_tone]), -20, 4))
-}
-
-test "a loud moment in a long pause only counts for its own length" with scenarios {
-  talk = `{"loudness":-28,"peak":-15,"blocks":[-28,-28,-28,-28]}`
-  pause = `{"loudness":-18,"peak":-10,"blocks":[-18,-58,-58,null]}`
-  with_tool(() => expect_leveled(master_measured_as(200, [talk, pause]), -23.53, 7.53))
-}
-
-test "a null block has its share of a piece, and a piece with no blocks is one" with scenarios {
-  whole = `{"loudness":-20,"peak":-10,"blocks":[]}`
-  half_silent = `{"loudness":-26,"peak":-12,"blocks":[-26,null]}`
-  with_tool(() => expect_leveled(master_measured_as(240, [whole, half_silent]), -21.6, 5.6))
-}
-
-test "a block that's just 10 dB below the rounded average is left out" with scenarios {
-  answer = `{"loudness":-30,"peak":-16,"blocks":[-40,-40,-40,-40,-40,-40,-40,-40,-40,-40,-20]}`
-  with_tool(() => expect_leveled(master_measured_as(110, [answer]), -20, 4))
-}
-
-test "an episode with nothing above -70 has no loudness" with scenarios {
-  whole = `{"loudness":-70,"peak":-55}`
-  in_blocks = `{"loudness":-65,"peak":-50,"blocks":[-70.004,-90]}`
-  with_tool(() => expect_leveled(master_measured_as(200, [whole, in_blocks]), none, 0))
-}
-
-test "a block that has a level needs a peak" with scenarios {
-  with_tool(() => {
-    answer = `{"loudness":null,"peak":null,"blocks":[null,-20]}`
-    expect master_measured_as(100, [answer]) == failure(
-      1,
-      "couldn't measure samples 0 to 100 of the episode: "
-        + "the answer has a block with a level, but its peak is null",
-    )
-  })
-}
-
-test "pieces that time out in either stage are subdivided, and leave no file" with scenarios {
-  with_tool(() => {
-    report = report_of(master_with("--helper good --timeout 25s --overlap 4s"))
-    expect report.gain_db == 2
-    expect_plays(report, sample_episode())
-    expect report.pieces.size > 10
-    expect_only_pieces_below("out", report)
-  })
-}
-
-test "halves from measuring stay apart for processing" with scenarios {
-  with_tool(() => {
-    report = report_of(master_with("--helper quick --timeout 50s"))
-    expect report.pieces.map(piece => piece.at) == [0, 43]
-    expect_plays(report, sample_episode())
   })
 }
 
@@ -177,151 +89,6 @@ fn expect_overlaps_within(stretches: [Span], overlap: Int, report: Report) {
     expect piece.trim_start == min(overlap, piece.at - stretch.start)
     expect piece.trim_end == min(overlap, stretch.end - end_of(piece))
   }
-}
-
-test "the same blocks give the model's gain, however they're divided and whatever times out" (
-  readings: model.Readings,
-) with scenarios {
-  with_tool(() => {
-    write_file("readings.json", json.encode(readings))
-    for division in ["--piece 1h", "--piece 7s --overlap 3s", "--timeout 40s"] {
-      report = report_of(master_with("--helper block_meter {division}"))
-      expect_levels_of(sample_episode(), readings, report)
-    }
-  })
-}
-
-test "an intro that's kept doesn't hold the talk back" with scenarios {
-  lists = `"inserts":[{"at":0,"file":"intro.wav","samples":30,"level":"keep"}]`
-  passages = [passage("take.wav", -26, -12), passage("intro.wav", -14, -1.5)]
-  with_tool(() => {
-    expect_orders(
-      master_passages(200, lists, passages),
-      "0-30:0,0@0.00;30-130:0,10@10.00;130-230:10,0@10.00;",
-    )
-  })
-}
-
-test "an ad in a cut gets its own gain, and the talk on both sides gets one" with scenarios {
-  lists = `"cuts":[{"start":60,"end":80}],`
-    + `"inserts":[{"at":70,"file":"ad.wav","samples":40,"level":"own"}]`
-  passages = [
-    passage("take.wav", -20, -10),
-    passage("take.wav", -26, -15, from: 80),
-    passage("ad.wav", -12, -3),
-  ]
-  with_tool(() => {
-    expect_orders(
-      master_passages(140, lists, passages),
-      "0-60:0,0@6.04;60-100:0,0@-4.00;100-160:0,0@6.04;",
-    )
-  })
-}
-
-test "inserts of every level can play one after another" with scenarios {
-  lists = `"inserts":[{"at":50,"file":"outro.wav","samples":20,"level":"own","target":-20.5},`
-    + `{"at":0,"file":"ad.wav","samples":20,"level":"own"},`
-    + `{"at":0,"file":"intro.wav","samples":20,"level":"keep"},`
-    + `{"at":0,"file":"sting.wav","samples":10,"level":"episode"}]`
-  passages = [
-    passage("take.wav", -24, -12),
-    passage("ad.wav", -30, -8),
-    passage("intro.wav", -10, 0.5),
-    passage("sting.wav", -20, -6),
-    passage("outro.wav", -14, -2),
-  ]
-  with_tool(() => {
-    expect_orders(
-      master_passages(50, lists, passages),
-      "0-20:0,0@7.00;20-40:0,0@-1.50;40-100:0,0@5.00;100-120:0,0@-6.50;",
-    )
-  })
-}
-
-test "a long insert is divided and gated by itself, and so is the talk after it" with scenarios {
-  lists = `"silences":[{"start":110,"end":120}],`
-    + `"inserts":[{"at":0,"file":"promo.wav","samples":260,"level":"own"}]`
-  passages = [
-    passage("take.wav", -22, -11),
-    passage("promo.wav", -18, -9),
-    passage("promo.wav", -50, -40, from: 100),
-    passage("promo.wav", -18, -7, from: 200),
-  ]
-  with_tool(() => {
-    expect_orders(
-      master_passages(200, lists, passages, "--overlap 8s"),
-      "0-100:0,80@2.00;100-200:80,60@2.00;200-260:80,0@2.00;260-375:0,80@6.00;375-460:80,0@6.00;",
-    )
-  })
-}
-
-test "an episode may have no rest, and one file may be leveled in two ways" with scenarios {
-  lists = `"cuts":[{"start":0,"end":50}],`
-    + `"inserts":[{"at":10,"file":"ad.wav","samples":20,"level":"own"},`
-    + `{"at":20,"file":"ad.wav","samples":20,"level":"keep"},`
-    + `{"at":30,"file":"hush.wav","samples":5,"level":"own"}]`
-  passages = [passage("ad.wav", -25, -12), passage("hush.wav", -80, -65)]
-  with_tool(() => {
-    report = master_passages(50, lists, passages, "--loudness=-19")
-    expect_orders(report, "0-20:0,0@6.00;20-40:0,0@0.00;40-45:0,0@0.00;")
-    expect report.loudness is none and report.peak is none and report.samples == 45
-    expect report.gain_db == 0 and not report.limited_by_peak
-  })
-}
-
-test "the halves of an insert that times out, in either stage, get its gain" with scenarios {
-  lists = `"inserts":[{"at":40,"file":"ad.wav","samples":100,"level":"own"}]`
-  passages = [passage("take.wav", -23, -10), passage("ad.wav", -13, -2)]
-  with_tool(() => {
-    // The helper takes 100 s to measure the ad, and 300 s to process it.
-    expect_orders(
-      master_passages(80, lists, passages, "--timeout 200s"),
-      "0-40:0,0@7.00;40-90:0,10@-3.00;90-140:10,0@-3.00;140-180:0,0@7.00;",
-    )
-    expect_orders(
-      master_passages(80, lists, passages, "--timeout 90s --shortest 1s"),
-      "0-20:0,10@7.00;20-40:10,0@7.00;"
-        + "40-65:0,10@-3.00;65-90:10,10@-3.00;90-115:10,10@-3.00;115-140:10,0@-3.00;"
-        + "140-160:0,10@7.00;160-180:10,0@7.00;",
-    )
-  })
-}
-
-test "a silence that a cut splits counts as one, until an insert parts it" with scenarios {
-  split = `"cuts":[{"start":105,"end":135}],"silences":[{"start":104,"end":150}]`
-  parted = `"cuts":[{"start":98,"end":118}],"silences":[{"start":96,"end":150}],`
-    + `"inserts":[{"at":128,"file":"ad.wav","samples":4}]`
-  passages = [passage("take.wav", -26, -12), passage("ad.wav", -26, -12)]
-  with_tool(() => {
-    expect_orders(master_passages(230, split, passages), "0-112:0,10@10.00;112-200:10,0@10.00;")
-    expect_orders(master_passages(220, parted, passages), "0-102:0,10@10.00;102-204:10,0@10.00;")
-  })
-}
-
-test "silences that a cut brings together count as one for a piece that times out" with scenarios {
-  lists =
-    `"cuts":[{"start":62,"end":92}],` + `"silences":[{"start":56,"end":62},{"start":92,"end":109}]`
-  with_tool(() => {
-    report = master_passages(150, lists, [passage("take.wav", -26, -12)], "--timeout 300s")
-    expect_orders(report, "0-67:0,10@10.00;67-120:10,0@10.00;")
-  })
-}
-
-test "an insert that's apart is listed by its helper's name for it, and moves no chapter"
-    with scenarios {
-  with_tool(() => {
-    write_file("ep2/job.json", sample_job.replace(`"samples":5`, `"samples":5,"level":"keep"`))
-    write_file("answers.json", `{"0":{"loudness":null,"peak":null}}`)
-    result = run_command("ep2/job.json --out out --helper scripted")
-    expect result.stdout.words()
-      .list()
-      .join("")
-      .contains(
-        `"leveled_inserts":[{"file":"ep2/intro.wav","at":0,"samples":5,"level":"keep",`
-          + `"loudness":null,"peak":null,"gain_db":0.00,"limited_by_peak":false}],`
-      )
-    expect report_of(result).chapters.map(chapter => chapter.at) == [15]
-  })
 }
 
 test "as many helpers run at once as --jobs says, and no more" with scenarios {
@@ -916,17 +683,6 @@ test "a job that's missing or wrong is refused" with scenarios {
     )
     expect master_with("--helper good")
       == failure(2, "job.json: the cuts leave nothing of the episode")
-  })
-}
-
-test "an insert that's kept can't have a target" with scenarios {
-  with_tool(() => {
-    write_file(
-      "job.json",
-      sample_job.replace(`"samples":5`, `"samples":5,"level":"keep","target":-18`),
-    )
-    expect master_with("--helper good")
-      == failure(2, `job.json: "inserts[0]": can only have a target if its level is "own"`)
   })
 }
 
