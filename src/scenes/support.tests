@@ -29,6 +29,9 @@ pub fn sample_episode() -> List<Sample> {
 // This run of the sample job measures for about 20 s, and processes for 60 s more.
 pub const slow_ep12 = "job.json --out out --name ep12 --piece 10s --helper good --loudness -30"
 
+// A time at which `slow_ep12` is still running.
+pub type Second = Int where 1 <= it <= 70
+
 pub fn master_with(options: Str) -> CommandResult { run_command("job.json --out out {options}") }
 
 // Masters a recording in pieces of 100 samples. `lists` is the rest of the job.
