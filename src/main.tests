@@ -6,7 +6,7 @@ import ./fake_helper
 import ./model { Sketch }
 import ./scenes/support {
   end_of, expect_levels_of, expect_plays, failure, master_with, report_of, sample_episode,
-  sample_job,
+  sample_job, unedited_job, without_spaces,
 }
 
 with Activity = Counts {}
@@ -30,6 +30,14 @@ pub fn with_tool(scene: fn()) {
   )
 }
 
+fn expect_overlaps_within(stretches: [Span], overlap: Int, report: Report) {
+  for piece in report.pieces {
+    stretch = stretches.first_where(each => each.has(piece.at)) else panic("it's in the episode")
+    expect piece.trim_start == min(overlap, piece.at - stretch.start)
+    expect piece.trim_end == min(overlap, stretch.end - end_of(piece))
+  }
+}
+
 test "a whole run, and all that it prints" with scenarios {
   with_tool(() => {
     result = master_with("--helper good --piece 40s")
@@ -37,12 +45,34 @@ test "a whole run, and all that it prints" with scenarios {
     expect result.stderr
       == "mastering: nothing is kept from chapter Bloopers on, so it was dropped\n"
     (run_folder, _) = report_of(result).pieces[0].file.cut_last('/')
-    expect result.stdout.words().list().join("").replace(run_folder, "RUN")
+    expect without_spaces(result.stdout).replace(run_folder, "RUN")
       == `{"sample_rate":1,"samples":85,"loudness":-20.00,"peak":-3.00,"gain_db":2.00,`
         + `"limited_by_peak":true,"leveled_inserts":[],"pieces":[`
         + `{"file":"RUN/0-43.wav","at":0,"samples":44,"trim_start":0,"trim_end":1,"gain_db":2.00},`
         + `{"file":"RUN/43-85.wav","at":43,"samples":43,"trim_start":1,"trim_end":0,"gain_db":2.00}`
         + `],"chapters":[{"at":15,"time":"00:00:15.000","title":"News"}],`
+        + `"dropped_chapters":[{"at":95,"title":"Bloopers"}]}`
+  })
+}
+
+test "marks in cuts that overlap land together, and one in the last cut is dropped" with scenarios {
+  job = `{"sample_rate":3,"recording":{"file":"take.wav","samples":100},`
+    + `"cuts":[{"start":30,"end":50},{"start":20,"end":40},{"start":90,"end":100}],`
+    + `"inserts":[{"at":0,"file":"intro.wav","samples":5}],`
+    + `"chapters":[{"at":95,"title":"Bloopers"},{"at":45,"title":"Late"},`
+    + `{"at":20,"title":"Early"},{"at":0,"title":"Start"}]}`
+  with_tool(() => {
+    write_file("job.json", job)
+    write_file("answers.json", `{"0":{"loudness":-26,"peak":-12}}`)
+    result = master_with("--helper scripted --name ep")
+    expect result.exit_code == 0 and result.stderr.contains("Bloopers")
+    expect without_spaces(result.stdout)
+      == `{"sample_rate":3,"samples":65,"loudness":-26.00,"peak":-12.00,"gain_db":10.00,`
+        + `"limited_by_peak":false,"leveled_inserts":[],"pieces":[{"file":"out/ep/0-65.wav",`
+        + `"at":0,"samples":65,"trim_start":0,"trim_end":0,"gain_db":10.00}],"chapters":[`
+        + `{"at":5,"time":"00:00:01.666","title":"Start"},`
+        + `{"at":25,"time":"00:00:08.333","title":"Early"},`
+        + `{"at":25,"time":"00:00:08.333","title":"Late"}],`
         + `"dropped_chapters":[{"at":95,"title":"Bloopers"}]}`
   })
 }
@@ -73,14 +103,6 @@ test "the joined pieces, the chapters and the levels are the model's" (
     expect_levels_of(rest, readings, report)
     expect report.leveled_inserts == model.leveled_inserts_of(edits, readings)
   })
-}
-
-fn expect_overlaps_within(stretches: [Span], overlap: Int, report: Report) {
-  for piece in report.pieces {
-    stretch = stretches.first_where(each => each.has(piece.at)) else panic("it's in the episode")
-    expect piece.trim_start == min(overlap, piece.at - stretch.start)
-    expect piece.trim_end == min(overlap, stretch.end - end_of(piece))
-  }
 }
 
 test "as many helpers run at once as --jobs says, and no more" with scenarios {
@@ -116,6 +138,18 @@ test "a job that's missing or wrong is refused" with scenarios {
     )
     expect master_with("--helper good")
       == failure(2, "job.json: the cuts leave nothing of the episode")
+  })
+}
+
+test "a misspelled list is refused, and so are cuts that together leave nothing" with scenarios {
+  (lists, reason) = each(
+    (`"cut":[{"start":10,"end":20}]`, "cut isn't allowed here"),
+    (`"cuts":[{"start":50,"end":120},{"start":0,"end":60}]`, "the cuts leave nothing"),
+  )
+  with_tool(() => {
+    write_file("job.json", unedited_job.replace("}}", "},{lists}}"))
+    result = master_with("--helper good --name ep")
+    expect result.exit_code == 2 and result.stdout == "" and result.stderr.contains(reason)
   })
 }
 

@@ -5,6 +5,7 @@ import ../activity { Activity, Counts }
 import ../main { with_tool }
 import ./support {
   expect_plays, failure, files_below, master_with, names_in, report_of, sample_episode,
+  unedited_job,
 }
 
 // No test here reads the counts, but counting the helpers gives a simulation more faults to try.
@@ -19,6 +20,14 @@ test "a helper that fails or always hangs fails the run" with scenarios {
     expect master_with("--helper hanging --piece 40s")
       == failure(1, "samples 32 to 37 of the episode timed out, and are too few to subdivide")
     expect names_in("out").is_empty()
+  })
+}
+
+test "a piece that's just as long as --shortest isn't subdivided" with scenarios {
+  with_tool(() => {
+    write_file("job.json", unedited_job)
+    expect master_with("--helper hanging --name ep --timeout 1s --shortest 12s")
+      == failure(1, "samples 0 to 120 of the episode timed out, and are too few to subdivide")
   })
 }
 

@@ -3,6 +3,7 @@ import server/scenarios { run_command, write_file }
 import ../main { with_tool }
 import ./support {
   expect_orders, failure, master_passages, master_with, passage, report_of, sample_job,
+  without_spaces,
 }
 
 test "an intro that's kept doesn't hold the talk back" with scenarios {
@@ -107,13 +108,9 @@ test "an insert that's apart is listed by its helper's name for it, and moves no
     write_file("ep2/job.json", sample_job.replace(`"samples":5`, `"samples":5,"level":"keep"`))
     write_file("answers.json", `{"0":{"loudness":null,"peak":null}}`)
     result = run_command("ep2/job.json --out out --helper scripted")
-    expect result.stdout.words()
-      .list()
-      .join("")
-      .contains(
-        `"leveled_inserts":[{"file":"ep2/intro.wav","at":0,"samples":5,"level":"keep",`
-          + `"loudness":null,"peak":null,"gain_db":0.00,"limited_by_peak":false}],`
-      )
+    listed = `"leveled_inserts":[{"file":"ep2/intro.wav","at":0,"samples":5,"level":"keep",`
+      + `"loudness":null,"peak":null,"gain_db":0.00,"limited_by_peak":false}],`
+    expect without_spaces(result.stdout).contains(listed)
     expect report_of(result).chapters.map(chapter => chapter.at) == [15]
   })
 }

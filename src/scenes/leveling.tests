@@ -5,15 +5,17 @@ import ../job { Job, Recording }
 import ../loudness { Decibels, Level }
 import ../main { with_tool }
 import ../model
-import ./support { expect_levels_of, expect_plays, failure, master_with, report_of, sample_episode }
+import ./support {
+  expect_levels_of, expect_orders, expect_plays, failure, master_with, report_of, sample_episode,
+}
 
 // Masters a recording in pieces of 100 samples, whose measurements are given.
-fn master_measured_as(samples: Int, answers: [Str]) -> CommandResult {
+fn master_measured_as(samples: Int, answers: [Str], options: Str = "") -> CommandResult {
   recording = Recording { file: "take.wav", samples }
   write_file("job.json", json.encode(Job { sample_rate: 10, recording }))
   members = List.filled_by(answers.size, i => "\"{100 * i}\":{answers[i]}")
   write_file("answers.json", "\{{members.join(",")}}")
-  master_with("--helper scripted --piece 10s")
+  master_with("--helper scripted --piece 10s {options}")
 }
 
 fn expect_leveled(result: CommandResult, level: Level?, gain: Decibels) {
@@ -66,6 +68,17 @@ test "an episode with nothing above -70 has no loudness" with scenarios {
   whole = `{"loudness":-70,"peak":-55}`
   in_blocks = `{"loudness":-65,"peak":-50,"blocks":[-70.004,-90]}`
   with_tool(() => expect_leveled(master_measured_as(200, [whole, in_blocks]), none, 0))
+}
+
+test "a peak in a pause is rounded up, and holds the gain back" with scenarios {
+  talk = `{"loudness":-20,"peak":-10}`
+  pause = `{"loudness":-75,"peak":-6.309}`
+  options = "--overlap 250ms --loudness=-14 --peak-limit=-2"
+  with_tool(() => {
+    report = report_of(master_measured_as(200, [talk, pause], options))
+    expect report.loudness == -20 and report.peak == -6.3 and report.limited_by_peak
+    expect_orders(report, "0-100:0,3@4.30;100-200:3,0@4.30;")
+  })
 }
 
 test "a block that has a level needs a peak" with scenarios {

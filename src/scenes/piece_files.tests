@@ -2,11 +2,11 @@
 import file_details
 import io
 import system
-import server/scenarios { main_host, read_file, start_command, wait }
+import server/scenarios { main_host, read_file, start_command, wait, write_file }
 import ../main { with_tool }
 import ./support {
   Second, as_user, expect_only_pieces_below, expect_plays, failure, files_below, master_with,
-  names_in, report_of, sample_episode, slow_ep12, wait_for_result,
+  names_in, report_of, sample_episode, slow_ep12, unedited_job, wait_for_result,
 }
 
 type Mishap = deleted | moved | made_a_folder | made_a_link | emptied
@@ -41,6 +41,10 @@ test "there's no joining list if a piece is short or missing" with scenarios {
     prefix = "couldn't process samples 0 to 85 of the episode: the helper wrote"
     expect master_with("--helper short") == failure(1, "{prefix} 84 samples, and not 85")
     expect master_with("--helper forgetful") == failure(1, "{prefix} no file")
+
+    write_file("job.json", unedited_job)
+    expect master_with("--helper short --name ep")
+      == failure(1, "{prefix.replace("85", "120")} 119 samples, and not 120")
     expect names_in("out").is_empty()
   })
 }

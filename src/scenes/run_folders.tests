@@ -5,8 +5,8 @@ import sim
 import server/scenarios { read_file, run_command, start_command, wait, write_file }
 import ../main { with_tool }
 import ./support {
-  Second, as_user, contents_of, expect_only_pieces_below, expect_plays, files_below, master_with,
-  names_in, report_of, sample_episode, slow_ep12, wait_for_result,
+  Second, as_user, contents_of, expect_only_pieces_below, expect_plays, failure, files_below,
+  master_with, names_in, report_of, sample_episode, slow_ep12, wait_for_result,
 }
 
 // It has the file names of `slow_ep12` and another gain, and is done in about 12 s.
@@ -171,6 +171,14 @@ test "wherever a run is put inside another, and however that ends, it keeps its 
     expect names_in("out") == if listed.is_empty() { [] } else { ["ep12"] }
     expect outer.stderr().contains("out/ep12 stays")
       == (ending is not :succeeds and not nesting.is_in_work_folder)
+  })
+}
+
+test "--out can't be inside a work folder, even one that doesn't exist yet" with scenarios {
+  out = "out/.work-ep12-ef90bf5f-2779-4ea5-b1de-599a83c39bc3/ads"
+  with_tool(() => {
+    expect run_command("job.json --helper good --out {out} --name ep")
+      == failure(2, "--out can't be inside another run's work folder")
   })
 }
 

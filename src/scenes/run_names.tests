@@ -8,7 +8,7 @@ import ../main { with_tool }
 import ../model { Sketch }
 import ./support {
   expect_only_pieces_below, expect_orders, expect_plays, failure, files_below, master_passages,
-  master_with, names_in, passage, report_of, sample_episode, wait_for_result,
+  master_with, names_in, passage, report_of, sample_episode, unedited_job, wait_for_result,
 }
 
 with Activity = Counts {}
@@ -69,7 +69,7 @@ test "a name is used as it's typed, beside another episode's folder" with scenar
 test "a name may have 1 to 64 characters, and holds the halves of a piece too" with scenarios {
   name = each("7", longest_name)
   with_tool(() => {
-    write_file("job.json", `{"sample_rate":10,"recording":{"file":"take.wav","samples":120}}`)
+    write_file("job.json", unedited_job)
     result = run_command("job.json --helper good --out show/pieces --name {name} --timeout 200s")
     folder = "show/pieces/{name}"
     report = report_of(result)
@@ -120,6 +120,15 @@ test "a name that's taken is refused, and the earlier run's pieces are kept" wit
     expect master_with("--helper {second_helper} --name ep12 --loudness -30")
       == failure(2, name_is_taken)
     expect_plays(earlier, sample_episode())
+  })
+}
+
+test "a name is taken by a folder that has a file of the piece's own name" with scenarios {
+  with_tool(() => {
+    write_file("job.json", unedited_job)
+    write_file("out/ep12/0-120.wav", "an earlier run's piece")
+    expect master_with("--helper good --name ep12") == failure(2, name_is_taken)
+    expect read_file("out/ep12/0-120.wav") == "an earlier run's piece"
   })
 }
 

@@ -26,6 +26,8 @@ pub fn sample_episode() -> List<Sample> {
     + model.samples_of("take.wav", 20, 90)
 }
 
+pub const unedited_job = `{"sample_rate":10,"recording":{"file":"take.wav","samples":120}}`
+
 // This run of the sample job measures for about 20 s, and processes for 60 s more.
 pub const slow_ep12 = "job.json --out out --name ep12 --piece 10s --helper good --loudness -30"
 
@@ -62,6 +64,8 @@ pub fn report_of(result: CommandResult) -> Report {
 pub fn failure(exit_code: Int, message: Str) -> CommandResult {
   CommandResult { exit_code, stderr: "mastering: {message}\n" }
 }
+
+pub fn without_spaces(printed: Str) -> Text { printed.words().list().join("") }
 
 // Where in the episode a piece ends, once it's trimmed.
 pub fn end_of(piece: Join) -> Int { piece.at + piece.samples - piece.trim_start - piece.trim_end }
