@@ -1,48 +1,26 @@
 #!/usr/bin/env python3
 """Runs the built program with helpers that start other processes, as real ones do."""
-import json
-import os
-import subprocess
 import sys
 
-with open("job.json", "w") as file:
-    file.write('{"sample_rate":1,"recording":{"file":"take.wav","samples":600}}')
+from support import expect_success, master, read_file, write_job, write_program, write_shell_helper
 
 
-def write_program(name, source):
-    with open(name, "w") as file:
-        file.write(source)
-    os.chmod(name, 0o755)
-
-
-def master_with(source):
+def expect_helper_works(source):
+    print("trying", source)
     write_program("helper", source)
-    command = [os.environ["PROGRAM"], "job.json", "--helper", "./helper", "--out", "pieces"]
-    return subprocess.run(command, capture_output=True, text=True, timeout=50)
-
-
-def expect_success(source):
-    ran = master_with(source)
-    assert ran.returncode == 0, (source, ran)
-    report = json.loads(ran.stdout)
-    assert report["gain_db"] == 4 and len(report["pieces"]) == 2, (source, report)
+    report = expect_success(master())
+    assert report["gain_db"] == 4 and len(report["pieces"]) == 2, report
     for piece in report["pieces"]:
-        with open(piece["file"]) as file:
-            assert file.read() == "audio\n", (source, piece)
+        assert read_file(piece["file"]) == "audio\n", piece
 
 
-# This does a helper's work, and touches no audio.
-write_program("work", r"""#!/bin/sh
-request=$(cat)
-if [ "$1" = measure ]; then echo '{"loudness":-20,"peak":-9}'; exit; fi
-output=${request##*'"output":"'}
-samples=${request##*'"samples":'}
-echo audio > "${output%%\"*}"
-echo "{\"samples\":${samples%%,*}}"
-""")
+write_job(600)
+
+# Each helper below leaves its real work to this one.
+write_shell_helper("work")
 
 # Python starts a process to track a pool's resources, which ends just after Python does.
-expect_success(f"""#!{sys.executable}
+expect_helper_works(f"""#!{sys.executable}
 import multiprocessing, subprocess, sys
 if __name__ == "__main__":
     with multiprocessing.get_context("spawn").Pool(1) as pool:
@@ -51,7 +29,7 @@ if __name__ == "__main__":
 """)
 
 # A script keeps a log of its errors, and tee ends just after the script does.
-expect_success("""#!/bin/bash
+expect_helper_works("""#!/bin/bash
 exec 2> >(tee -a helper.log >&2)
 exec ./work "$1"
 """)
@@ -61,7 +39,7 @@ exec ./work "$1"
 LEAVE_GROUP = f"{sys.executable} -c 'import os, time; os.setsid(); time.sleep(0.5)'"
 for last_process in ["sleep 0.5", LEAVE_GROUP]:
     for streams in ["", "> /dev/null 2>&1"]:
-        expect_success(f'#!/bin/sh\n./work "$1"\n{last_process} {streams} &\n')
+        expect_helper_works(f'#!/bin/sh\n./work "$1"\n{last_process} {streams} &\n')
 
-expect_success('#!/bin/bash\n./work "$1" > >(sleep 0.5; cat)\n')
-expect_success('#!/bin/bash\ncat > >(sleep 0.5; ./work "$1")\n')
+expect_helper_works('#!/bin/bash\n./work "$1" > >(sleep 0.5; cat)\n')
+expect_helper_works('#!/bin/bash\ncat > >(sleep 0.5; ./work "$1")\n')

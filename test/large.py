@@ -3,54 +3,35 @@
 import json
 import os
 import random
-import subprocess
+
+from support import expect_success, master, write_file, write_job, write_shell_helper
 
 RATE, COUNT, STEP = 48_000, 100_000, 172_800
 
 starts = list(range(0, COUNT * STEP, STEP))
 random.seed(1)
 random.shuffle(starts)
-with open("job.json", "w") as file:
-    json.dump(
-        {
-            "sample_rate": RATE,
-            "recording": {"file": "take.wav", "samples": COUNT * STEP},
-            "cuts": [{"start": at, "end": at + 1000} for at in starts],
-            "inserts": [{"at": at + 5000, "file": "beep.wav", "samples": 300} for at in starts],
-            "chapters": [{"at": at + 10, "title": f"Chapter {at}"} for at in starts],
-            "silences": [{"start": at + 4000, "end": at + 9000} for at in starts],
-        },
-        file,
-    )
+lists = {
+    "cuts": [{"start": at, "end": at + 1000} for at in starts],
+    "inserts": [{"at": at + 5000, "file": "beep.wav", "samples": 300} for at in starts],
+    "chapters": [{"at": at + 10, "title": f"Chapter {at}"} for at in starts],
+    "silences": [{"start": at + 4000, "end": at + 9000} for at in starts],
+}
+write_job(COUNT * STEP, RATE, **lists)
+write_shell_helper(measure="cat answer", process=': > "$output"')
 
 
 # A piece of five minutes has 750 blocks. The limit of 1 MiB holds 149,000 of these.
 def answer_with(count):
     blocks = [-58.25 if i % 2 else -20.01 for i in range(count)]
-    with open("answer", "w") as file:
-        json.dump({"loudness": -23, "peak": -9, "blocks": blocks}, file, separators=(",", ":"))
+    answer = {"loudness": -23, "peak": -9, "blocks": blocks}
+    write_file("answer", json.dumps(answer, separators=(",", ":")))
 
-
-# It touches no audio, and finds what it needs at the end of the request.
-with open("helper", "w") as file:
-    file.write(r"""#!/bin/sh
-request=$(tail -c 300)
-if [ "$1" = measure ]; then cat answer; exit; fi
-output=${request##*'"output":"'}
-samples=${request##*'"samples":'}
-: > "${output%%\"*}"
-echo "{\"samples\":${samples%%,*}}"
-""")
-os.chmod("helper", 0o755)
 
 # The second length makes a single piece, whose request is far more than a pipe holds.
 for length, pieces, blocks in [("5m", range(1150, 1250), 750), ("1000h", [1], 149_000)]:
     answer_with(blocks)
-    options = f"job.json --helper ./helper --out pieces --piece {length}"
-    printed = subprocess.run(
-        [os.environ["PROGRAM"], *options.split()], check=True, stdout=subprocess.PIPE
-    ).stdout
-    report = json.loads(printed)
+    report = expect_success(master("--piece", length, timeout=None))
     assert len(report["pieces"]) in pieces and report["gain_db"] == 4.01
 
     position = 0
@@ -62,18 +43,14 @@ for length, pieces, blocks in [("5m", range(1150, 1250), 750), ("1000h", [1], 14
     assert [chapter["at"] for chapter in report["chapters"]] == list(range(0, position, STEP - 700))
 
 # An insert that's apart costs four runs of the helper, so only one in a hundred is.
-with open("job.json") as file:
-    job = json.load(file)
-for insert in job["inserts"]:
+for insert in lists["inserts"]:
     if insert["at"] // STEP % 100 == 0:
         insert.update(level="own", target=-18)
-with open("job.json", "w") as file:
-    json.dump(job, file)
+write_job(COUNT * STEP, RATE, **lists)
 
 answer_with(750)
 name = "x" * 64
-options = f"job.json --helper ./helper --out pieces --name {name}"
-report = json.loads(subprocess.check_output([os.environ["PROGRAM"], *options.split()]))
+report = expect_success(master("--name", name, timeout=None))
 apart = range(4000, report["samples"], 100 * (STEP - 700))
 assert [each["at"] for each in report["leveled_inserts"]] == list(apart)
 assert len(report["pieces"]) == 2 * len(apart) + 1
