@@ -7,8 +7,10 @@ import random
 import subprocess
 import wave
 
+from support import PROJECT, expect_success, master, write_job, write_program
+
 RATE = 1000
-HELPER = os.path.join(os.path.dirname(os.path.abspath(__file__)), "..", "example", "helper.py")
+HELPER = os.path.join(PROJECT, "example", "helper.py")
 
 
 def write_wav(name, samples, rate=RATE):
@@ -42,32 +44,22 @@ take[20_000] = -16384  # This is 6.02 dB below full scale.
 ad = [random.randint(-3000, 3000) for _ in range(2500)]
 write_wav("take.wav", take)
 write_wav("ad.wav", ad)
-with open("job.json", "w") as file:
-    json.dump(
-        {
-            "sample_rate": RATE,
-            "recording": {"file": "take.wav", "samples": len(take)},
-            "cuts": [{"start": 5000, "end": 9000}],
-            "inserts": [{"at": 15_000, "file": "ad.wav", "samples": len(ad)}],
-            "chapters": [{"at": 7000, "title": "News"}, {"at": 20_000, "title": "Bang"}],
-            "silences": [{"start": 13_000, "end": 13_200}],
-        },
-        file,
-    )
+write_job(
+    len(take),
+    RATE,
+    cuts=[{"start": 5000, "end": 9000}],
+    inserts=[{"at": 15_000, "file": "ad.wav", "samples": len(ad)}],
+    chapters=[{"at": 7000, "title": "News"}, {"at": 20_000, "title": "Bang"}],
+    silences=[{"start": 13_000, "end": 13_200}],
+)
 
 # It hangs the first time that it's asked to process a piece.
-with open("hangs-once", "w") as file:
-    file.write(f"""#!/bin/sh
+write_program("hangs-once", f"""#!/bin/sh
 if [ "$1" = process ] && mkdir hung 2> /dev/null; then sleep 60; fi
 exec "{HELPER}" "$1"
 """)
-os.chmod("hangs-once", 0o755)
 
-options = "job.json --helper ./hangs-once --out pieces --piece 10s --timeout 8s"
-printed = subprocess.run(
-    [os.environ["PROGRAM"], *options.split()], check=True, stdout=subprocess.PIPE
-).stdout
-report = json.loads(printed)
+report = expect_success(master("--piece", "10s", "--timeout", "8s", helper="./hangs-once"))
 assert report["gain_db"] == 5.02 and report["limited_by_peak"], report
 assert len(report["pieces"]) == 4 and 9100 in [piece["at"] for piece in report["pieces"]], report
 
@@ -82,13 +74,10 @@ talk, room_tone, silence = [3277, -3277] * 1000, [41, -41] * 1000, [0] * 2000
 take = (talk + room_tone + talk + silence + room_tone) * 3
 os.mkdir("ep2")
 write_wav("ep2/take.wav", take)
-with open("ep2/job.json", "w") as file:
-    json.dump({"sample_rate": RATE, "recording": {"file": "take.wav", "samples": len(take)}}, file)
+write_job(len(take), RATE, "ep2/job.json")
 
 for length in ["2s", "6s", "1h"]:
-    command = [os.environ["PROGRAM"], "ep2/job.json", "--helper", HELPER, "--out", "pieces"]
-    ran = subprocess.run([*command, "--piece", length], check=True, stdout=subprocess.PIPE)
-    report = json.loads(ran.stdout)
+    report = expect_success(master("--piece", length, job="ep2/job.json", helper=HELPER))
     assert (report["loudness"], report["gain_db"]) == (-20, 4), report
 
 # An intro that peaks at -1.06 dB is left as it is, and an ad at -12 dB comes down to its target.
@@ -99,11 +88,9 @@ inserts = [
     {"at": 0, "file": "intro.wav", "samples": len(intro), "level": "keep"},
     {"at": 10_000, "file": "ad.wav", "samples": len(ad), "level": "own", "target": -18},
 ]
-with open("ep2/job.json", "w") as file:
-    recording = {"file": "take.wav", "samples": len(take)}
-    json.dump({"sample_rate": RATE, "recording": recording, "inserts": inserts}, file)
+write_job(len(take), RATE, "ep2/job.json", inserts=inserts)
 
-report = json.loads(subprocess.check_output([*command, "--piece", "2s"]))
+report = expect_success(master("--piece", "2s", job="ep2/job.json", helper=HELPER))
 assert (report["loudness"], report["gain_db"]) == (-20, 4), report
 assert [(each["file"], each["at"], each["gain_db"]) for each in report["leveled_inserts"]] == [
     ("ep2/intro.wav", 0, 0),

@@ -7,14 +7,12 @@ import shutil
 import subprocess
 import wave
 
-PROJECT = os.path.join(os.path.dirname(os.path.abspath(__file__)), "..")
-with open(os.path.join(PROJECT, "README.md")) as file:
-    readme = file.read()
+from support import PROGRAM, PROJECT, read_file, write_file
 
+readme = read_file(os.path.join(PROJECT, "README.md"))
 job = re.search(r"```json\n(.*?)```", readme, re.S)[1]
 [command] = re.findall(r"^    tmp/main .*\n(?:    .*\n)*", readme, re.M)
-with open("job.json", "w") as file:
-    file.write(job)
+write_file("job.json", job)
 
 for source in [json.loads(job)["recording"], *json.loads(job)["inserts"]]:
     with wave.open(source["file"], "wb") as file:
@@ -22,14 +20,13 @@ for source in [json.loads(job)["recording"], *json.loads(job)["inserts"]]:
         file.writeframes(b"\0\x10" * source["samples"])
 
 os.mkdir("tmp")
-os.symlink(os.environ["PROGRAM"], "tmp/main")
+os.symlink(PROGRAM, "tmp/main")
 os.symlink(os.path.join(PROJECT, "example"), "example")
 
 
 def run_example():
     code = subprocess.run(["sh", "-c", command], timeout=50).returncode
-    with open("episode.json") as file:
-        return code, file.read()
+    return code, read_file("episode.json")
 
 
 code, listed = run_example()

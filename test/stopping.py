@@ -3,10 +3,9 @@
 import os
 import pty
 import signal
-import subprocess
-import time
 
-COMMAND = [os.environ["PROGRAM"], "job.json", "--helper", "./helper", "--out", "pieces"]
+import support
+from support import expect_failure, master, start
 
 # The helper starts a process that leaves its group, as a daemon does, and notes both their ids.
 START_DAEMON = """python3 -c 'import os, sys, time
@@ -19,22 +18,16 @@ WAIT_FOR_ALL = f'until [ "$(wc -w < started)" -ge {2 * HELPERS} ]; do sleep 0.1;
 
 
 def use_helper(script):
-    open("started", "w").close()
-    with open("helper", "w") as file:
-        file.write("#!/bin/sh\n" + START_DAEMON + script)
-    os.chmod("helper", 0o755)
+    support.write_file("started", "")
+    support.write_program("helper", "#!/bin/sh\n" + START_DAEMON + script)
 
 
 def started():
-    with open("started") as file:
-        return [int(word) for word in file.read().split()]
+    return [int(word) for word in support.read_file("started").split()]
 
 
 def wait_for_helpers():
-    deadline = time.monotonic() + 30
-    while len(started()) < 2 * HELPERS:
-        assert time.monotonic() < deadline, "the helpers didn't start"
-        time.sleep(0.05)
+    support.wait_until(lambda: len(started()) >= 2 * HELPERS, "the helpers didn't start")
 
 
 def is_running(process):
@@ -51,24 +44,16 @@ def expect_nothing_left():
     assert os.listdir("pieces") == [], "a run's folder was left behind"
 
 
-def expect_failure(message, *options):
-    ran = subprocess.run([*COMMAND, *options], capture_output=True, text=True, timeout=50)
-    assert (ran.returncode, ran.stdout) == (1, "") and message in ran.stderr, ran
-    expect_nothing_left()
-    return ran
-
-
 # These runs would inherit a signal that's ignored, as under nohup or in a shell's background job.
 signal.signal(signal.SIGHUP, signal.SIG_DFL)
 signal.signal(signal.SIGINT, signal.SIG_DFL)
-with open("job.json", "w") as file:
-    file.write('{"sample_rate":1,"recording":{"file":"take.wav","samples":%d}}' % (300 * HELPERS))
+support.write_job(300 * HELPERS)
 
 # The terminal closes, so the run can't even say that it was interrupted.
 use_helper("wait\n")
 process, terminal = pty.fork()
 if process == 0:
-    os.execv(COMMAND[0], COMMAND)
+    os.execv(support.PROGRAM, support.command())
 wait_for_helpers()
 os.close(terminal)
 assert os.waitstatus_to_exitcode(os.waitpid(process, 0)[1]) == -signal.SIGHUP
@@ -76,22 +61,28 @@ expect_nothing_left()
 
 # One helper fails while the others are working, and what it says is passed on.
 use_helper(WAIT_FOR_ALL + "mkdir failed 2> /dev/null || wait\necho 'no codec' >&2\nexit 3\n")
-assert "no codec" in expect_failure("exited with code 3").stderr
+ran = master()
+expect_failure(ran, 1, "exited with code 3")
+assert "no codec" in ran.stderr, ran
+expect_nothing_left()
 
 # The helpers answer, but each leaves a process running.
-use_helper(WAIT_FOR_ALL + """echo '{"loudness":-20,"peak":-3}'\n""")
-expect_failure("the helper left a process running")
+use_helper(WAIT_FOR_ALL + support.PRINT_LEVELS)
+expect_failure(master(), 1, "the helper left a process running")
+expect_nothing_left()
 
 # Ctrl-C has to wait for helpers that carry on until they're killed, and still cleans up.
 CARRY_ON = "for _ in $(seq 600); do sleep 0.1; done\n"
 use_helper("trap '' TERM\n" + CARRY_ON)
-run = subprocess.Popen(COMMAND, stderr=subprocess.DEVNULL)
+run = start()
 wait_for_helpers()
 run.send_signal(signal.SIGINT)
+# `finish` would also wait for any helper that still had the run's standard error open.
 assert run.wait(50) == -signal.SIGINT
 expect_nothing_left()
 
 # The helpers time out, and get SIGTERM before they're killed.
 use_helper("trap ': > warned' TERM\n" + CARRY_ON)
-expect_failure("too few to subdivide", "--timeout", "8s", "--shortest", "1h")
+expect_failure(master("--timeout", "8s", "--shortest", "1h"), 1, "too few to subdivide")
+expect_nothing_left()
 assert os.path.exists("warned")

@@ -5,6 +5,7 @@ import subprocess
 import time
 
 PROGRAM = os.environ["PROGRAM"]
+PROJECT = os.path.dirname(os.path.dirname(os.path.abspath(__file__)))
 
 
 def read_file(path):

@@ -1,8 +1,9 @@
 #!/usr/bin/env python3
 """Runs one job from many folders, which all have files of the same names, and sees which it gets."""
-import json
 import os
-import subprocess
+
+import support
+from support import expect_failure, expect_success, master, read_file, write_file, write_job
 
 TOP = os.getcwd()
 SHOW = os.path.join(TOP, "shows", "ép 2")
@@ -15,22 +16,13 @@ for folder in FOLDERS:
         path = os.path.normpath(os.path.join(folder, name))
         if path.startswith(TOP + "/"):
             os.makedirs(os.path.dirname(path), exist_ok=True)
-            with open(path, "w") as file:
-                file.write(path + "\n")
+            write_file(path, path + "\n")
 
-with open(os.path.join(SHOW, "job.json"), "w") as file:
-    json.dump(
-        {
-            "sample_rate": 1,
-            "recording": {"file": NAMES[0], "samples": 5},
-            "inserts": [{"at": 5, "file": name, "samples": 5} for name in NAMES[1:]],
-        },
-        file,
-    )
+inserts = [{"at": 5, "file": name, "samples": 5} for name in NAMES[1:]]
+write_job(5, path=os.path.join(SHOW, "job.json"), file=NAMES[0], inserts=inserts)
 
 # It opens its clips for either task, and a piece is what it found in them.
-with open("helper", "w") as file:
-    file.write("""#!/usr/bin/env python3
+support.write_program("helper", """#!/usr/bin/env python3
 import json, sys
 request = json.load(sys.stdin)
 found = "".join(open(clip["file"]).read() for clip in request["clips"])
@@ -40,22 +32,15 @@ if sys.argv[1] == "process":
         piece.write(found)
 print(json.dumps({"loudness": -20, "peak": -9, "samples": request["samples"]}))
 """)
-os.chmod("helper", 0o755)
-
-
-def master(job, folder):
-    helper = os.path.join(".", os.path.relpath("helper", folder))
-    command = [os.environ["PROGRAM"], job, "--helper", helper, "--out", "pieces"]
-    return subprocess.run(command, cwd=folder, capture_output=True, text=True, timeout=50)
 
 
 def expect_own_files(job, folder):
-    ran = master(job, folder)
+    helper = os.path.join(".", os.path.relpath("helper", folder))
+    ran = master(job=job, helper=helper, cwd=folder)
     own = "".join(os.path.normpath(os.path.join(SHOW, name)) + "\n" for name in NAMES)
-    assert (ran.returncode, ran.stderr) == (0, own + own), ran
-    [piece] = json.loads(ran.stdout)["pieces"]
-    with open(os.path.join(folder, piece["file"])) as file:
-        assert file.read() == own, ran
+    [piece] = expect_success(ran)["pieces"]
+    assert ran.stderr == own + own, ran
+    assert read_file(os.path.join(folder, piece["file"])) == own, ran
 
 
 job = os.path.join(SHOW, "job.json")
@@ -70,12 +55,10 @@ expect_own_files("dev/latest/job.json", TOP)
 
 # A request can't hold a folder whose name isn't UTF-8, and no other folder's files will do.
 os.symlink(SHOW, b"bad\xff")
-ran = master(b"bad\xff/job.json", TOP)
-assert (ran.returncode, ran.stdout) == (2, "") and "isn't UTF-8" in ran.stderr, ran
+expect_failure(master(job=b"bad\xff/job.json"), 2, "isn't UTF-8")
 
 # It doesn't matter if those bytes are in no name that's sent.
 os.symlink("job.json", os.fsencode(SHOW) + b"/job\xff.json")
 expect_own_files(os.fsencode(SHOW) + b"/job\xff.json", TOP)
-with open(os.path.join(SHOW, "absolute.json"), "w") as file:
-    json.dump({"sample_rate": 1, "recording": {"file": TOP + "/take.wav", "samples": 5}}, file)
-assert master(b"bad\xff/absolute.json", TOP).returncode == 0
+write_job(5, path=os.path.join(SHOW, "absolute.json"), file=TOP + "/take.wav")
+expect_success(master(job=b"bad\xff/absolute.json"))
