@@ -18,6 +18,20 @@ expect_text() {
   grep -qF -- "$2" "$1" || { echo "expected '$2' in $1, but got: $(cat "$1")"; exit 1; }
 }
 
+# Fails unless the command prints nothing. It's used to look for what a run left behind.
+expect_none() {
+  found=$("$@")
+  [ -z "$found" ] || { echo "$*: expected nothing, but found: $found"; exit 1; }
+}
+
+# Writes a shell script. The first argument is its path, and each other is a line.
+write_script() {
+  path=$1
+  shift
+  printf '%s\n' '#!/bin/sh' "$@" > "$path"
+  chmod +x "$path"
+}
+
 expect_exit 2 "$PROGRAM" missing --helper true --out pieces
 expect_text err 'no such file or folder'
 
@@ -36,17 +50,15 @@ expect_text err UTF-8
 
 # The limits in package.stet run no program that's inside --out, and the user is told what to change.
 mkdir -p show/bin
-printf '#!/bin/sh\n' > show/bin/helper
-chmod +x show/bin/helper
+write_script show/bin/helper
 for folder in . "$PWD" show show/bin/; do
   expect_exit 1 "$PROGRAM" job.json --helper show/bin/helper --out "$folder"
   expect_text err "can't be inside --out"
-  test -z "$(find "$folder" -name 'run-*')"
+  expect_none find "$folder" -name 'run-*' -o -name '.work-*'
 done
 
 # This helper says what it was asked, and fails.
-printf '#!/bin/sh\ncat >&2\nexit 1\n' > tells
-chmod +x tells
+write_script tells 'cat >&2' 'exit 1'
 
 # A job that's piped in has no folder, so its names are passed on as they are.
 for pipe in /dev/stdin /dev/fd/0 /proc/self/fd/0; do
@@ -57,9 +69,8 @@ for pipe in /dev/stdin /dev/fd/0 /proc/self/fd/0; do
 done
 
 # The helper is told to write in the run's work folder. This one measures first, and then tells.
-printf '#!/bin/sh\n[ "$1" = measure ] || exec ./tells\ncat levels\n' > tells-later
+write_script tells-later '[ "$1" = measure ] || exec ./tells' 'cat levels'
 echo '{"loudness":-26,"peak":-12}' > levels
-chmod +x tells-later
 expect_exit 1 "$PROGRAM" job.json --helper ./tells-later --out pieces --name 7 --piece 1h
 grep -qE '"output":"pieces/\.work-7-[0-9a-f-]{36}/0-1200\.wav"' err
 
@@ -74,8 +85,7 @@ expect_exit 1 "$PROGRAM" job.json --helper yes --out pieces
 expect_text err 'the helper printed more than 1 MiB'
 
 # Four helpers run at once, and SIGTERM ends them along with what they started.
-printf '#!/bin/sh\nsleep 60 &\necho $! >> sleepers\nwait\n' > stuck
-chmod +x stuck
+write_script stuck 'sleep 60 &' 'echo $! >> sleepers' 'wait'
 : > sleepers
 "$PROGRAM" job.json --helper ./stuck --out pieces > out 2> err &
 mastering=$!
@@ -94,4 +104,6 @@ for sleeper in $(cat sleepers); do
 done
 
 test ! -s out
-test -z "$(ls pieces)"
+
+# None of the runs above left its folder, or its hidden work folder.
+expect_none ls -A pieces
