@@ -1,5 +1,5 @@
 // The joining list, which tells the user how to put the pieces back together.
-import ./folder { Folder }
+import ./run_folders { RunFolders }
 import ./gains { Gains }
 import ./loudness { Decibels }
 import ./pieces { Piece }
@@ -24,9 +24,9 @@ pub spec fn Join.reaches(self, part: Span) -> Bool {
   @at - @trim_start < part.end and part.start < @end() + @trim_end
 }
 
-pub spec fn describes(joins: [Join], processed: [Piece], output: Folder) -> Bool {
+pub spec fn describes(joins: [Join], processed: [Piece], folders: RunFolders) -> Bool {
   joins.size == processed.size and every i, piece in processed {
-    joins[i].file == output.name_for(piece.kept)
+    joins[i].file == folders.listed_path(piece.kept)
       and joins[i].at == piece.kept.start
       and joins[i].samples == piece.samples
       and joins[i].trim_start == piece.trim_start
@@ -43,16 +43,16 @@ pub spec fn is_seamless(joins: [Join], size: Int) -> Bool {
     and every i in 1..joins.size { joins[i].at == joins[i - 1].end() }
 }
 
-pub fn list(processed: [Piece], chosen: Gains, output: Folder) -> List<Join> {
-  claim describes(result, processed, output)
-  claim every join in result { output.is_parent_of(join.file) }
+pub fn list(processed: [Piece], chosen: Gains, folders: RunFolders) -> List<Join> {
+  claim describes(result, processed, folders)
+  claim every join in result { folders.is_parent_of(join.file) }
   claim every join in result { join.gain_db == chosen.at(join.at) }
   claim every episode: Timeline {
     if pieces.join_up(processed, episode) { is_seamless(result, episode.size) }
   }
 
   processed.map(piece => Join {
-    file: output.name_for(piece.kept),
+    file: folders.listed_path(piece.kept),
     at: piece.kept.start,
     samples: piece.samples,
     trim_start: piece.trim_start,

@@ -5,7 +5,7 @@ import json
 import sockets
 import system
 import tasks
-import ./folder { Folder, RunName }
+import ./run_folders { RunFolders, RunName }
 import ./helper
 import ./job { Job }
 import ./loudness { Goal, Level }
@@ -20,31 +20,31 @@ claim before print(printed) {
 }
 
 // A run only removes things by way of the folder that it made, and runs nothing but helpers.
-claim before Folder.remove(removed) {
-  any Folder.create_in(_, _) returned made { identical(made, removed) }
+claim before RunFolders.remove(removed) {
+  any RunFolders.create_in(_, _) returned made { identical(made, removed) }
 }
 
-claim before Folder.discard(from, _) {
-  any Folder.create_in(_, _) returned made { identical(made, from) }
+claim before RunFolders.discard(from, _) {
+  any RunFolders.create_in(_, _) returned made { identical(made, from) }
 }
 
-claim before Folder.finish(finished, _) {
-  any Folder.create_in(_, _) returned made { identical(made, finished) }
+claim before RunFolders.finish(finished, _) {
+  any RunFolders.create_in(_, _) returned made { identical(made, finished) }
 }
 
 claim never uses files except [
   files.read,
-  Folder.create_in,
-  Folder.collect,
-  Folder.discard,
-  Folder.finish,
-  Folder.remove,
+  RunFolders.create_in,
+  RunFolders.collect,
+  RunFolders.discard,
+  RunFolders.finish,
+  RunFolders.remove,
   helper.Helper.ask,
 ]
 
 // Only the work folder is removed with all that's below it. Any other may have a run inside.
-claim never uses io.remove_tree except [Folder.create_in, folder.Folder.remove_work]
-claim never uses io.Folder.remove_tree except [folder.Folder.remove_work]
+claim never uses io.remove_tree except [RunFolders.create_in, run_folders.RunFolders.remove_work]
+claim never uses io.Folder.remove_tree except [run_folders.RunFolders.remove_work]
 
 claim never uses programs except [helper.Helper.measure, helper.Helper.process]
 
@@ -108,16 +108,16 @@ fn print(report: Report) {
   }
 }
 
-fn master_and_print(edits: Job, options: Options, output: Folder) -> u8 {
-  report = mastering.master(edits, options.settings(), output) catch failure {
+fn master_and_print(edits: Job, options: Options, folders: RunFolders) -> u8 {
+  report = mastering.master(edits, options.settings(), folders) catch failure {
     // After a signal, whatever was under way fails, and isn't to blame.
     if tasks.is_canceled() { return complain(1, "interrupted") }
     return match failure {
       timeline.EditError(e) => complain(2, "{options.job_file.text()}: {e.message}")
       helper.Failed(e) => complain(1, "couldn't {e.task.name} {describe(e.span)}: {e.reason}")
       pool.TooSlow(e) => complain(1, "{describe(e.span)} timed out, and are too few to subdivide")
-      folder.Lost(e) => complain(1, "{e.name} was removed, moved or replaced during the run")
-      folder.Missing(e) => {
+      run_folders.Lost(e) => complain(1, "{e.path} was removed, moved or replaced during the run")
+      run_folders.Missing(e) => {
         for file in e.files { _ = complain(1, "{file} is no longer a file") }
         1
       }
@@ -132,8 +132,10 @@ fn master_and_print(edits: Job, options: Options, output: Folder) -> u8 {
 
 fn run(options: Options) -> u8 {
   // A run either prints its joining list and keeps its pieces, or fails and tries to remove them.
-  claim if result == 0 { print returned _ and Folder.remove never called }
-  claim after Folder.create_in(_, _) returned made { result == 0 or Folder.remove(made) called }
+  claim if result == 0 { print returned _ and RunFolders.remove never called }
+  claim after RunFolders.create_in(_, _) returned made {
+    result == 0 or RunFolders.remove(made) called
+  }
 
   // What's mastered is the job that was read, with its names located from where it was read, and
   // with the target and the limit that were given.
@@ -160,19 +162,19 @@ fn run(options: Options) -> u8 {
     return complain(2, "{job_path}: its folder's name isn't UTF-8, so a helper can't be given it")
   }
 
-  output = Folder.create_in(options.out.setting(), options.name) catch failure {
+  folders = RunFolders.create_in(options.out.setting(), options.name) catch failure {
     return complain(2, match failure {
       io.Error(e) if e.reason is :exists => "{e}, and --name has to be new in --out"
       io.Error(e) => "{e}"
-      folder.InWorkFolder(_) => "--out can't be inside another run's work folder"
+      run_folders.InWorkFolder(_) => "--out can't be inside another run's work folder"
     })
   }
 
-  exit_code = master_and_print(edits, options, output)
+  exit_code = master_and_print(edits, options, folders)
 
   // Pieces are of no use without their joining list.
   if exit_code != 0 {
-    tasks.uncanceled(time_to_stop, () => output.remove()) catch e {
+    tasks.uncanceled(time_to_stop, () => folders.remove()) catch e {
       Log.line("mastering: couldn't remove the unfinished pieces: {e}")
     }
   }

@@ -2,7 +2,7 @@
 import json { Json }
 import ./chapters { Chapter }
 import ./division
-import ./folder { Folder }
+import ./run_folders { RunFolders }
 import ./gains { Gains, LeveledInsert }
 import ./helper { Helper }
 import ./job { Job, Length, Mark, SampleRate }
@@ -43,8 +43,8 @@ pub Report is Json { writes_null = true }
 // What measuring and processing have in common.
 data Plan { episode: Timeline, helper: Helper, policy: Policy, overlap: Size }
 
-// Leaves the processed pieces in `output`.
-pub fn master(edits: Job, settings: Settings, output: Folder) -> Report {
+// Leaves the processed pieces in the run's own folder.
+pub fn master(edits: Job, settings: Settings, folders: RunFolders) -> Report {
   spec edited = Timeline.of(edits)
 
   // No piece is processed before all are measured, or with a gain that's too much for any that it's
@@ -75,14 +75,14 @@ pub fn master(edits: Job, settings: Settings, output: Folder) -> Report {
   claim if succeeds {
     any Plan.process_all(_, _, _, _) returned processed {
       pieces.join_up(processed, edited)
-        and joining.describes(result.pieces, processed, output)
+        and joining.describes(result.pieces, processed, folders)
         and joining.is_seamless(result.pieces, edited.size)
-        and every i, piece in processed { was_finished(piece, result.pieces[i].gain_db, output) }
+        and every i, piece in processed { was_finished(piece, result.pieces[i].gain_db, folders) }
     }
   }
 
   claim if succeeds {
-    every join in result.pieces { output.is_parent_of(join.file) }
+    every join in result.pieces { folders.is_parent_of(join.file) }
   }
 
   claim if succeeds {
@@ -114,26 +114,26 @@ pub fn master(edits: Job, settings: Settings, output: Folder) -> Report {
 
   // A piece's file is only looked for once the helper says that it's written, and is only removed
   // if the helper timed out on it.
-  claim before Folder.collect(_, kept) {
+  claim before RunFolders.collect(_, kept) {
     any Helper.process(_, piece, _, _) returned :done(_) { piece.kept == kept }
   }
 
-  claim before Folder.discard(_, kept) {
+  claim before RunFolders.discard(_, kept) {
     any Helper.process(_, piece, _, _) returned :timed_out { piece.kept == kept }
   }
 
   // There's only a report if, once the last piece was in the folder, that still had its name, and
   // every piece was still a file there.
-  claim before Folder.collect(_, _) { Folder.finish never called }
+  claim before RunFolders.collect(_, _) { RunFolders.finish never called }
   claim if succeeds {
-    Folder.finish(output) returned _
+    RunFolders.finish(folders) returned _
       and any Plan.process_all(_, _, _, _) returned processed {
-        every piece in processed { output.still_had(piece.kept) }
+        every piece in processed { folders.still_had(piece.kept) }
       }
   }
 
   // A helper is only ever told to write in the work folder.
-  claim before Helper.process(_, piece, _, file) { file == output.output_for(piece.kept) }
+  claim before Helper.process(_, piece, _, file) { file == folders.work_path(piece.kept) }
 
   // Every piece gets one of the gains that `process_all` is given once.
   claim never uses Helper.process except [Plan.process_all]
@@ -157,10 +157,10 @@ pub fn master(edits: Job, settings: Settings, output: Folder) -> Report {
   chosen = gains.choose(episode, measured, settings.goal)
 
   // A span that had to be subdivided for measuring would likely time out again, so it stays apart.
-  processed = plan.process_all(measured.map(each => each.span), chosen, output)
-  output.finish(processed.map(piece => piece.kept))
-  joins = joining.list(processed, chosen, output)
-  proof keeps_the_limit(episode, measured, processed, joins, output, settings.goal.peak_limit)
+  processed = plan.process_all(measured.map(each => each.span), chosen, folders)
+  folders.finish(processed.map(piece => piece.kept))
+  joins = joining.list(processed, chosen, folders)
+  proof keeps_the_limit(episode, measured, processed, joins, folders, settings.goal.peak_limit)
   corrected = chapters.correct(edits.chapters, episode, rate)
   Report {
     sample_rate: rate,
@@ -182,11 +182,11 @@ proof fn keeps_the_limit(
   measured: [Finished<Measurement>],
   processed: [Piece],
   joins: [Join],
-  output: Folder,
+  folders: RunFolders,
   peak_limit: Level,
 ) {
   require every each in measured { episode.is_unmixed(each.span) }
-  require pieces.join_up(processed, episode), joining.describes(joins, processed, output)
+  require pieces.join_up(processed, episode), joining.describes(joins, processed, folders)
   require every join in joins {
     gains.is_safe(join.gain_db, join.at, episode, measured, peak_limit)
   }
@@ -250,7 +250,7 @@ spec fn has_every_answer(measured: [Finished<Measurement>]) -> Bool {
   }
 }
 
-fn Plan.process_all(self, spans: [Span], chosen: Gains, output: Folder) -> List<Piece> {
+fn Plan.process_all(self, spans: [Span], chosen: Gains, folders: RunFolders) -> List<Piece> {
   proved require span.make_up(spans, @episode.size)
   claim before Helper.process(_, piece, gain, _) {
     chosen.gives(piece.kept.start, gain) and piece.is_unmixed(@episode)
@@ -261,24 +261,24 @@ fn Plan.process_all(self, spans: [Span], chosen: Gains, output: Folder) -> List<
   // doesn't use what it knows of them.
   claim if succeeds {
     pieces.join_up(result, @episode)
-      and every piece in result { was_finished(piece, chosen.at(piece.kept.start), output) }
+      and every piece in result { was_finished(piece, chosen.at(piece.kept.start), folders) }
   }
 
   finished = pool.complete(
     spans,
     @episode.size,
     @policy,
-    kept => @process(kept, chosen.at(kept.start), output),
+    kept => @process(kept, chosen.at(kept.start), folders),
   )
   prove every pool.try_span<Piece>(kept, _) returned got {
     if got is :done(piece) {
-      piece.plays(@episode, kept) and was_finished(piece, chosen.at(kept.start), output)
+      piece.plays(@episode, kept) and was_finished(piece, chosen.at(kept.start), folders)
     }
   }
 
   prove every each in finished {
     each.outcome.plays(@episode, each.span)
-      and was_finished(each.outcome, chosen.at(each.span.start), output)
+      and was_finished(each.outcome, chosen.at(each.span.start), folders)
   }
 
   prove pieces.play_their_spans(finished, @episode)
@@ -286,29 +286,29 @@ fn Plan.process_all(self, spans: [Span], chosen: Gains, output: Folder) -> List<
 }
 
 // Whether the helper said that it wrote all of this piece with this gain, and its file was kept.
-spec fn was_finished(piece: Piece, gain: Decibels, output: Folder) -> Bool {
+spec fn was_finished(piece: Piece, gain: Decibels, folders: RunFolders) -> Bool {
   was_written = any Helper.process(_, ordered, ordered_gain, file) returned :done(samples) {
     ordered == piece
       and ordered_gain == gain
-      and file == output.output_for(piece.kept)
+      and file == folders.work_path(piece.kept)
       and samples == piece.samples
   }
 
-  was_written and Folder.collect(output, piece.kept) returned true
+  was_written and RunFolders.collect(folders, piece.kept) returned true
 }
 
-fn Plan.process(self, kept: Span, gain: Decibels, output: Folder) -> Attempt<Piece> {
+fn Plan.process(self, kept: Span, gain: Decibels, folders: RunFolders) -> Attempt<Piece> {
   claim if succeeds and result is :done(piece) {
-    piece.plays(@episode, kept) and was_finished(piece, gain, output)
+    piece.plays(@episode, kept) and was_finished(piece, gain, folders)
   }
 
   piece = @piece(kept)
-  if @helper.process(piece, gain, output.output_for(kept)) is :timed_out {
-    output.discard(kept)
+  if @helper.process(piece, gain, folders.work_path(kept)) is :timed_out {
+    folders.discard(kept)
     return :timed_out
   }
 
-  if not output.collect(kept) {
+  if not folders.collect(kept) {
     fail helper.Failed { task: :process, span: kept, reason: "the helper wrote no file" }
   }
 

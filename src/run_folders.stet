@@ -10,13 +10,13 @@ import system
 import uuid
 import ./span { Span }
 
-pub type Folder { own: Place, work: Place }
+pub type RunFolders { own: Place, work: Place }
 
 // An open folder, with the path that it was given, and that path as JSON has it.
 data Place { opened: io.Folder, path: Path, name: Text }
 
 // The run's folder no longer has its name.
-pub data Lost { name: Text }
+pub data Lost { path: Text }
 
 // Pieces that were finished are no longer files in the run's folder.
 pub data Missing { files: List<Text> }
@@ -47,7 +47,7 @@ fn is_run_name(text: Str) -> Bool {
 }
 
 // Fails with :exists if the name is taken.
-pub fn Folder.create_in(parent: Setting, chosen: RunName?) -> Folder {
+pub fn RunFolders.create_in(parent: Setting, chosen: RunName?) -> RunFolders {
   // This very call made the work folder, and took a name that was free, so they're no other run's.
   claim if succeeds {
     (any file_details.make_folder(made, _, _) returned _ { identical(made, result.work.path) })
@@ -83,7 +83,7 @@ pub fn Folder.create_in(parent: Setting, chosen: RunName?) -> Folder {
     name = "{out}/{run}"
     own = Place { opened: known_as(name, outer.subfolder(run)), path, name }
     own.take_name(from: "{work_path}/{run}")
-    Folder { own, work: Place { opened: outer, path: work_path, name: "{out}/{work}" } }
+    RunFolders { own, work: Place { opened: outer, path: work_path, name: "{out}/{work}" } }
   } catch e {
     clean_up(() => io.remove_tree(work_path, durable: false))
     fail e
@@ -124,18 +124,18 @@ fn clean_up(remove: fn() fails io.Error) {
 }
 
 // Returns the name by which the joining list knows a piece's file.
-pub fn Folder.name_for(self, kept: Span) -> Text { "{@own.name}/{file_name(kept)}" }
+pub fn RunFolders.listed_path(self, kept: Span) -> Text { "{@own.name}/{file_name(kept)}" }
 
 // Returns the name of the file to which a helper is to write a piece.
-pub fn Folder.output_for(self, kept: Span) -> Text { "{@work.name}/{file_name(kept)}" }
+pub fn RunFolders.work_path(self, kept: Span) -> Text { "{@work.name}/{file_name(kept)}" }
 
 // Whether `file` is the name of a piece that's directly inside it.
-pub spec fn Folder.is_parent_of(self, file: Str) -> Bool {
+pub spec fn RunFolders.is_parent_of(self, file: Str) -> Bool {
   any kept: Span { file == "{@own.name}/{kept.start}-{kept.end}.wav" }
 }
 
 // Moves a piece that a helper wrote into the run's folder. Returns false if there's no such file.
-pub fn Folder.collect(self, kept: Span) -> Bool {
+pub fn RunFolders.collect(self, kept: Span) -> Bool {
   claim if succeeds and result {
     Place.has(@work, kept) returned true and io.Folder.rename returned _
   }
@@ -146,13 +146,13 @@ pub fn Folder.collect(self, kept: Span) -> Bool {
   true
 }
 
-pub fn Folder.discard(self, kept: Span) { @work.opened.remove(file_name(kept), durable: false) }
+pub fn RunFolders.discard(self, kept: Span) { @work.opened.remove(file_name(kept), durable: false) }
 
 // Whether a piece was found to be a file in the run's folder.
-pub spec fn Folder.still_had(self, kept: Span) -> Bool { Place.has(@own, kept) returned true }
+pub spec fn RunFolders.still_had(self, kept: Span) -> Bool { Place.has(@own, kept) returned true }
 
 // Leaves just the run's folder, once every piece has been collected, and sees that all are in it.
-pub fn Folder.finish(self, listed: [Span]) {
+pub fn RunFolders.finish(self, listed: [Span]) {
   claim if succeeds {
     io.Folder.sync returned _ and last Place.is_at_its_path returned true
   }
@@ -171,7 +171,7 @@ pub fn Folder.finish(self, listed: [Span]) {
       every found in listed[..i] { @still_had(found) }
     }
 
-    if not @own.has(kept) { missing.push(@name_for(kept)) }
+    if not @own.has(kept) { missing.push(@listed_path(kept)) }
   }
 
   // If the whole folder is gone, that's the thing to report.
@@ -181,14 +181,14 @@ pub fn Folder.finish(self, listed: [Span]) {
 
 // Removes the work folder, and the run's own unless it has other folders in it, or has been moved.
 // Its files are removed in any case.
-pub fn Folder.remove(self) {
+pub fn RunFolders.remove(self) {
   @remove_work(durable: false)
   @own.remove_files()
   @own.free_name()
 }
 
 // If this goes wrong it only warns, since a stray file isn't worth losing the finished pieces for.
-fn Folder.remove_work(self, durable: Bool) {
+fn RunFolders.remove_work(self, durable: Bool) {
   claim before io.remove_tree(removed, _) { identical(removed, @work.path) }
   claim before io.Folder.remove_tree(inside, _, _) { identical(inside, @work.opened) }
 
@@ -202,8 +202,8 @@ fn Folder.remove_work(self, durable: Bool) {
   }
 }
 
-fn Folder.check_name(self) {
-  if not @own.is_at_its_path() { fail Lost { name: @own.name } }
+fn RunFolders.check_name(self) {
+  if not @own.is_at_its_path() { fail Lost { path: @own.name } }
 }
 
 // While a folder is open, no other gets its inode, even if it has been removed.
@@ -244,10 +244,10 @@ fn Place.remove_files(self) {
 }
 
 // No piece's file can replace another's, or be discarded in its place.
-pub proof fn names_differ(folder: Folder, a: Span, b: Span) {
+pub proof fn paths_differ(folder: RunFolders, a: Span, b: Span) {
   require a != b
-  claim folder.name_for(a) != folder.name_for(b)
-  claim folder.output_for(a) != folder.output_for(b)
+  claim folder.listed_path(a) != folder.listed_path(b)
+  claim folder.work_path(a) != folder.work_path(b)
 }
 
 fn file_name(kept: Span) -> Text { "{kept.start}-{kept.end}.wav" }
