@@ -1,8 +1,8 @@
 // The joining list, which tells the user how to put the pieces back together.
-import ./run_folders { RunFolders }
 import ./gains { Gains }
 import ./loudness { Decibels }
 import ./pieces { Piece }
+import ./run_folders { RunFolders }
 import ./span { Span }
 import ./timeline { Timeline }
 

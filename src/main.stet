@@ -5,12 +5,12 @@ import json
 import sockets
 import system
 import tasks
-import ./run_folders { RunFolders, RunName }
 import ./helper
 import ./job { Job }
 import ./loudness { Goal, Level }
 import ./mastering { Report, Settings }
 import ./pool
+import ./run_folders { RunFolders, RunName }
 import ./span { Span }
 import ./timeline
 
@@ -19,7 +19,7 @@ claim before print(printed) {
   any mastering.master(_, _, _) returned report { identical(printed, report) }
 }
 
-// A run only removes things by way of the folder that it made, and runs nothing but helpers.
+// A run only removes things by way of the folders that it made, and runs nothing but helpers.
 claim before RunFolders.remove(removed) {
   any RunFolders.create_in(_, _) returned made { identical(made, removed) }
 }

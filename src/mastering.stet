@@ -2,7 +2,6 @@
 import json { Json }
 import ./chapters { Chapter }
 import ./division
-import ./run_folders { RunFolders }
 import ./gains { Gains, LeveledInsert }
 import ./helper { Helper }
 import ./job { Job, Length, Mark, SampleRate }
@@ -10,6 +9,7 @@ import ./joining { Join }
 import ./loudness { Decibels, Goal, Level, Measurement }
 import ./pieces { Piece }
 import ./pool { Attempt, Finished, Policy }
+import ./run_folders { RunFolders }
 import ./span { Span }
 import ./timeline { Timeline }
 

@@ -1,21 +1,21 @@
-// The folder for one run's pieces. Each run makes a new one, so it can't overwrite the pieces that
-// an earlier joining list names, or take another run's file for its own helper's.
+// The two folders that a run makes in --out. Here a name is one part of a path.
 //
-// The user may give the folder's name to another run at any time. So the folder is kept open, and
-// what's in it is only reached that way. A helper has to be given a path, and may outlive the run,
-// so it writes in a work folder beside this one, whose name is never used again.
+// The run's own folder is for its finished pieces. It's always new, so the run can't overwrite the
+// pieces in an earlier joining list, or take another run's file for its own helper's. The user may
+// give its name to another run at any time, so it's kept open.
+//
+// A helper has to be given a path, and may outlive the run. So it writes in the work folder, whose
+// name is never used again.
 import file_details
 import io
 import system
 import uuid
+import ./open_folder { Location, OpenFolder }
 import ./span { Span }
 
-pub type RunFolders { own: Place, work: Place }
+pub type RunFolders { own: OpenFolder, work: OpenFolder }
 
-// An open folder, with the path that it was given, and that path as JSON has it.
-data Place { opened: io.Folder, path: Path, name: Text }
-
-// The run's folder no longer has its name.
+// The run's folder is no longer at its path.
 pub data Lost { path: Text }
 
 // Pieces that were finished are no longer files in the run's folder.
@@ -47,11 +47,12 @@ fn is_run_name(text: Str) -> Bool {
 }
 
 // Fails with :exists if the name is taken.
-pub fn RunFolders.create_in(parent: Setting, chosen: RunName?) -> RunFolders {
+pub fn RunFolders.create_in(out: Setting, chosen: RunName?) -> RunFolders {
   // This very call made the work folder, and took a name that was free, so they're no other run's.
   claim if succeeds {
-    (any file_details.make_folder(made, _, _) returned _ { identical(made, result.work.path) })
-      and any io.rename_new(_, taken, _) returned _ { identical(taken, result.own.path) }
+    (any file_details.make_folder(made, _, _) returned _ {
+      identical(made, result.work.location.path)
+    }) and any io.rename_new(_, taken, _) returned _ { identical(taken, result.own.location.path) }
   }
 
   // If it fails after making the work folder, it tries to remove that, and no other tree.
@@ -64,97 +65,76 @@ pub fn RunFolders.create_in(parent: Setting, chosen: RunName?) -> RunFolders {
   }
 
   id = uuid.v4(Random.bytes(16))
-  run = chosen else "run-{id}"
-  work = "{work_prefix}{run}-{id}"
-  path: Path = "{parent}/{run}"
-  work_path: Path = "{parent}/{work}"
-  out = parent.trim_suffix("/")
-
-  // The names are sent as JSON, which can't hold bytes that aren't UTF-8.
-  if system.raw_name_bytes(out) != out.bytes { fail io.error("{parent}", :not_utf8) }
-  io.make_folders("{parent}")
-  if io.real_path("{parent}").split('/').any(is_work_folder) { fail InWorkFolder {} }
-  file_details.make_folder(work_path, 0o777, durable: false)
+  name = chosen else "run-{id}"
+  work_location = Location.inside(out, "{work_prefix}{name}-{id}")
+  prepare_out(out)
+  file_details.make_folder(work_location.path, 0o777, durable: false)
 
   {
-    // The run's folder is opened before it gets its name, so what's opened can't be another run's.
-    outer = io.Folder.open_to_edit(work_path)
-    outer.make_folders(run, durable: false)
-    name = "{out}/{run}"
-    own = Place { opened: known_as(name, outer.subfolder(run)), path, name }
-    own.take_name(from: "{work_path}/{run}")
-    RunFolders { own, work: Place { opened: outer, path: work_path, name: "{out}/{work}" } }
+    work = OpenFolder {
+      handle: io.Folder.open_to_edit(work_location.path),
+      location: work_location,
+    }
+
+    RunFolders { own: work.create_and_move(name, Location.inside(out, name)), work }
   } catch e {
-    clean_up(() => io.remove_tree(work_path, durable: false))
+    open_folder.clean_up(() => io.remove_tree(work_location.path, durable: false))
     fail e
   }
 }
 
-// Changes what an open folder is called in its errors.
-fn known_as(name: Str, take opened: io.Folder) -> io.Folder {
-  file_details.folder_of(io.File.of(opened.into_handle(), name))
+// Makes --out if it's missing, and fails if a run can't be put in it.
+fn prepare_out(out: Setting) {
+  // The pieces' paths are sent as JSON, which can't hold bytes that aren't UTF-8.
+  text = out.trim_suffix("/")
+  if system.raw_name_bytes(text) != text.bytes { fail io.error("{out}", :not_utf8) }
+  io.make_folders("{out}")
+  if io.real_path("{out}").split('/').any(is_work_folder) { fail InWorkFolder {} }
 }
 
-// Fails if anything has that name. The check and the move are one step, so only one run can get it.
-fn Place.take_name(self, from: Path) {
-  claim if fails { Place.free_name called }
+fn file_name(kept: Span) -> Text { "{kept.start}-{kept.end}.wav" }
 
-  {
-    io.rename_new(from, @path, durable: false)
-    io.sync_parent(@path)
-  } catch e {
-    clean_up(() => @free_name())
-    fail e
-  }
+// Returns the path that the joining list gives for a piece.
+pub fn RunFolders.listed_path(self, kept: Span) -> Text { "{@own.location.text}/{file_name(kept)}" }
+
+// Returns the path to which a helper is to write a piece.
+pub fn RunFolders.work_path(self, kept: Span) -> Text { "{@work.location.text}/{file_name(kept)}" }
+
+// No piece's file can replace another's, or be discarded in its place.
+pub proof fn paths_differ(folders: RunFolders, a: Span, b: Span) {
+  require a != b
+  claim folders.listed_path(a) != folders.listed_path(b)
+  claim folders.work_path(a) != folders.work_path(b)
 }
 
-// Removes the folder if it's empty, and still has its name.
-fn Place.free_name(self) {
-  claim before io.remove_folder_if_empty(removed, _) {
-    identical(removed, @path) and last Place.is_at_its_path returned true
-  }
-
-  if @is_at_its_path() and not io.remove_folder_if_empty(@path, durable: false) {
-    Log.line("mastering: {system.unquoted_line(@name)} stays, since it has other folders in it")
-  }
-}
-
-fn clean_up(remove: fn() fails io.Error) {
-  as_cleanup(remove) catch e { Log.line("mastering: couldn't remove the run's folder: {e}") }
-}
-
-// Returns the name by which the joining list knows a piece's file.
-pub fn RunFolders.listed_path(self, kept: Span) -> Text { "{@own.name}/{file_name(kept)}" }
-
-// Returns the name of the file to which a helper is to write a piece.
-pub fn RunFolders.work_path(self, kept: Span) -> Text { "{@work.name}/{file_name(kept)}" }
-
-// Whether `file` is the name of a piece that's directly inside it.
+// Whether `file` is the path of a piece that's directly inside the run's own folder.
 pub spec fn RunFolders.is_parent_of(self, file: Str) -> Bool {
-  any kept: Span { file == "{@own.name}/{kept.start}-{kept.end}.wav" }
+  any kept: Span { file == "{@own.location.text}/{kept.start}-{kept.end}.wav" }
 }
 
 // Moves a piece that a helper wrote into the run's folder. Returns false if there's no such file.
 pub fn RunFolders.collect(self, kept: Span) -> Bool {
   claim if succeeds and result {
-    Place.has(@work, kept) returned true and io.Folder.rename returned _
+    OpenFolder.has_file(@work, file_name(kept)) returned true and io.Folder.rename returned _
   }
 
-  @check_name()
-  if not @work.has(kept) { return false }
-  @work.opened.rename(file_name(kept), file_name(kept), durable: false, into: @own.opened)
+  @check_not_lost()
+  if not @work.has_file(file_name(kept)) { return false }
+  @work.handle.rename(file_name(kept), file_name(kept), durable: false, into: @own.handle)
   true
 }
 
-pub fn RunFolders.discard(self, kept: Span) { @work.opened.remove(file_name(kept), durable: false) }
+pub fn RunFolders.discard(self, kept: Span) { @work.handle.remove(file_name(kept), durable: false) }
 
 // Whether a piece was found to be a file in the run's folder.
-pub spec fn RunFolders.still_had(self, kept: Span) -> Bool { Place.has(@own, kept) returned true }
+pub spec fn RunFolders.still_had(self, kept: Span) -> Bool {
+  OpenFolder.has_file(@own, file_name(kept)) returned true
+}
 
 // Leaves just the run's folder, once every piece has been collected, and sees that all are in it.
 pub fn RunFolders.finish(self, listed: [Span]) {
   claim if succeeds {
-    io.Folder.sync returned _ and last Place.is_at_its_path returned true
+    io.Folder.sync returned _ and last OpenFolder.is_at_its_path returned true
   }
 
   claim if succeeds {
@@ -162,7 +142,7 @@ pub fn RunFolders.finish(self, listed: [Span]) {
   }
 
   // A helper can only sync the name that a piece had in the work folder.
-  @own.opened.sync()
+  @own.handle.sync()
   @remove_work(durable: true)
 
   var missing = List<Text>()
@@ -171,11 +151,11 @@ pub fn RunFolders.finish(self, listed: [Span]) {
       every found in listed[..i] { @still_had(found) }
     }
 
-    if not @own.has(kept) { missing.push(@listed_path(kept)) }
+    if not @own.has_file(file_name(kept)) { missing.push(@listed_path(kept)) }
   }
 
   // If the whole folder is gone, that's the thing to report.
-  @check_name()
+  @check_not_lost()
   if not missing.is_empty() { fail Missing { files: missing } }
 }
 
@@ -184,70 +164,24 @@ pub fn RunFolders.finish(self, listed: [Span]) {
 pub fn RunFolders.remove(self) {
   @remove_work(durable: false)
   @own.remove_files()
-  @own.free_name()
+  @own.remove_if_empty()
 }
 
 // If this goes wrong it only warns, since a stray file isn't worth losing the finished pieces for.
 fn RunFolders.remove_work(self, durable: Bool) {
-  claim before io.remove_tree(removed, _) { identical(removed, @work.path) }
-  claim before io.Folder.remove_tree(inside, _, _) { identical(inside, @work.opened) }
+  claim before io.remove_tree(removed, _) { identical(removed, @work.location.path) }
+  claim before io.Folder.remove_tree(inside, _, _) { identical(inside, @work.handle) }
 
   {
-    io.remove_tree(@work.path, durable)
+    io.remove_tree(@work.location.path, durable)
 
     // It's still there if all of --out has been moved.
-    for entry in @work.entries() { @work.opened.remove_tree(entry.name, durable) }
+    for entry in @work.entries() { @work.handle.remove_tree(entry.name, durable) }
   } catch e {
     Log.line("mastering: couldn't remove the work folder: {e}")
   }
 }
 
-fn RunFolders.check_name(self) {
-  if not @own.is_at_its_path() { fail Lost { path: @own.name } }
+fn RunFolders.check_not_lost(self) {
+  if not @own.is_at_its_path() { fail Lost { path: @own.location.text } }
 }
-
-// While a folder is open, no other gets its inode, even if it has been removed.
-fn Place.is_at_its_path(self) -> Bool {
-  (some(named), some(opened)) = (io.stat_no_follow(@path), @opened.stat()) else return false
-  named.is_same_file(opened)
-}
-
-fn Place.has(self, kept: Span) -> Bool {
-  claim if succeeds and result {
-    any io.Folder.stat(_, _) returned some(found) { found.kind is :file }
-  }
-
-  @opened.stat(file_name(kept)) is some(found) and found.kind is :file
-}
-
-// A folder that has been removed has none.
-fn Place.entries(self) -> List<io.Entry> {
-  @opened.list() catch io.Error { reason: :missing, .. } { [] }
-}
-
-// If a file can't be removed, it goes on with the rest, and then fails.
-fn Place.remove_files(self) {
-  // Even an empty folder is left, since it may be that of a run that's measuring.
-  claim before io.Folder.remove(_, name, _) {
-    any Place.entries(_) returned found {
-      any entry in found { entry.name == name and entry.stat.kind is not :folder }
-    }
-  }
-
-  var failure: io.Error? = none
-  for entry in @entries() {
-    if entry.stat.kind is :folder { continue }
-    @opened.remove(entry.name, durable: false) catch e { failure = failure else e }
-  }
-
-  if failure is some(first) { fail first }
-}
-
-// No piece's file can replace another's, or be discarded in its place.
-pub proof fn paths_differ(folder: RunFolders, a: Span, b: Span) {
-  require a != b
-  claim folder.listed_path(a) != folder.listed_path(b)
-  claim folder.work_path(a) != folder.work_path(b)
-}
-
-fn file_name(kept: Span) -> Text { "{kept.start}-{kept.end}.wav" }
