@@ -46,17 +46,20 @@ pub fn Gains.at(self, position: Size) -> Decibels {
 }
 
 // Each piece's blocks share its own length.
-spec fn levels_of(measured: [Finished<Measurement>]) -> [Measured] {
-  measured.map(each => Measured { samples: each.span.end - each.span.start, levels: each.outcome })
+spec fn levels_of(measurements: [Finished<Measurement>]) -> [Measured] {
+  measurements.map(each => Measured {
+    samples: each.span.end - each.span.start,
+    levels: each.outcome,
+  })
 }
 
-spec fn levels_in(measured: [Finished<Measurement>], apart: Apart) -> [Measured] {
-  levels_of(measured.filter(each => apart.span.has(each.span.start)))
+spec fn levels_in(measurements: [Finished<Measurement>], apart: Apart) -> [Measured] {
+  levels_of(measurements.filter(each => apart.span.has(each.span.start)))
 }
 
-spec fn levels_of_rest(measured: [Finished<Measurement>], episode: Timeline) -> [Measured] {
+spec fn levels_of_rest(measurements: [Finished<Measurement>], episode: Timeline) -> [Measured] {
   levels_of(
-    measured.filter(each => not episode.apart.any(apart => apart.span.has(each.span.start)))
+    measurements.filter(each => not episode.apart.any(apart => apart.span.has(each.span.start)))
   )
 }
 
@@ -77,46 +80,46 @@ spec fn LeveledInsert.describes(self, apart: Apart, adjustment: Adjustment) -> B
 }
 
 // Whether `gain` keeps the limit for every peak of all that's leveled with `position`.
-pub spec fn is_safe(
+pub spec fn is_safe_at(
   gain: Decibels,
   position: Int,
   episode: Timeline,
-  measured: [Finished<Measurement>],
+  measurements: [Finished<Measurement>],
   peak_limit: Level,
 ) -> Bool {
-  every each in measured {
+  every each in measurements {
     if episode.levels_together(each.span.start, position) and each.outcome.peak is some(peak) {
       peak + gain <= peak_limit
     }
   }
 }
 
-pub fn choose(episode: Timeline, measured: [Finished<Measurement>], goal: Goal) -> Gains {
+pub fn choose(episode: Timeline, measurements: [Finished<Measurement>], goal: Goal) -> Gains {
   // The rest is leveled from all of its own pieces, and from no others.
-  claim result.rest == loudness.choose(levels_of_rest(measured, episode), goal)
+  claim result.rest == loudness.choose(levels_of_rest(measurements, episode), goal)
 
   // So is each insert that's apart.
   claim result.inserts.size == episode.apart.size and every i, apart in episode.apart {
-    own = levels_in(measured, apart)
-    result.inserts[i].describes(apart, loudness.choose(own, goal_of(apart.insert, goal)))
+    pieces = levels_in(measurements, apart)
+    result.inserts[i].describes(apart, loudness.choose(pieces, goal_of(apart.insert, goal)))
   }
 
   claim every position: Size {
     every gain: Decibels {
       if result.gives(position, gain) {
-        is_safe(gain, position, episode, measured, goal.peak_limit)
+        is_safe_at(gain, position, episode, measurements, goal.peak_limit)
       }
     }
   }
 
-  (rest, own) = group(episode, measured)
+  (rest, by_insert) = group(episode, measurements)
   chosen = Gains {
     rest: loudness.choose(rest, goal),
-    inserts: List.filled_by(own.size, i => level_apart(episode.apart[i], own[i], goal)),
+    inserts: List.filled_by(by_insert.size, i => level_apart(episode.apart[i], by_insert[i], goal)),
   }
 
   // Each piece is in one of the groups, and each group's gain is safe for its own peaks.
-  prove every each in measured {
+  prove every each in measurements {
     if each.outcome.peak is some(peak) {
       (every i, apart in episode.apart {
         if apart.span.has(each.span.start) { peak + chosen.inserts[i].gain_db <= goal.peak_limit }
@@ -132,27 +135,27 @@ pub fn choose(episode: Timeline, measured: [Finished<Measurement>], goal: Goal) 
 // Returns the pieces of the rest, and those of each insert that's apart.
 fn group(
   episode: Timeline,
-  measured: [Finished<Measurement>],
+  measurements: [Finished<Measurement>],
 ) -> (List<Measured>, List<List<Measured>>) {
-  claim result.0 == levels_of_rest(measured, episode)
+  claim result.0 == levels_of_rest(measurements, episode)
   claim result.1.size == episode.apart.size
-    and every i, apart in episode.apart { result.1[i] == levels_in(measured, apart) }
+    and every i, apart in episode.apart { result.1[i] == levels_in(measurements, apart) }
 
-  var rest = List<Measured>(), own = List.filled(episode.apart.size, List<Measured>())
-  for at, each in measured {
-    invariant rest == levels_of_rest(measured[..at], episode)
-    invariant own.size == episode.apart.size
-      and every i, apart in episode.apart { own[i] == levels_in(measured[..at], apart) }
+  var rest = List<Measured>(), by_insert = List.filled(episode.apart.size, List<Measured>())
+  for at, each in measurements {
+    invariant rest == levels_of_rest(measurements[..at], episode)
+    invariant by_insert.size == episode.apart.size
+      and every i, apart in episode.apart { by_insert[i] == levels_in(measurements[..at], apart) }
 
     piece = Measured { samples: each.span.size(), levels: each.outcome }
     if episode.find_apart(each.span.start) is some(i) {
-      own[i].push(piece)
+      by_insert[i].push(piece)
     } else {
       rest.push(piece)
     }
   }
 
-  (rest, own)
+  (rest, by_insert)
 }
 
 fn level_apart(apart: Apart, pieces: [Measured], goal: Goal) -> LeveledInsert {

@@ -7,12 +7,12 @@ const ad = Insert { at: 10, file: "ad.wav", samples: 10, level: :own }
 // The recording has 20 samples, and the episode was measured in pieces of 10.
 fn gains_for(inserts: [Insert], levels: [(Level?, Level?)]) -> Gains {
   recording = Recording { file: "take.wav", samples: 20 }
-  measured = List.filled_by(levels.size, i => Finished<Measurement> {
+  measurements = List.filled_by(levels.size, i => Finished<Measurement> {
     span: Span { start: 10 * i, end: 10 * i + 10 },
     outcome: Measurement { blocks: [levels[i].0], peak: levels[i].1 },
   })
 
-  choose(Timeline.of(Job { sample_rate: 1, recording, inserts }), measured, goal)
+  choose(Timeline.of(Job { sample_rate: 1, recording, inserts }), measurements, goal)
 }
 
 test "the rest gets one gain from both sides of an insert, and the insert gets its own" {

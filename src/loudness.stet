@@ -25,7 +25,7 @@ pub data Adjustment { overall: Overall, gain: Decibels, is_limited_by_peak: Bool
 const absolute_gate: Decibels = -70
 const relative_gate: Decibels = 10
 
-pub spec fn is_safe(gain: Decibels, pieces: [Measured], peak_limit: Level) -> Bool {
+pub spec fn keeps_peaks_within(gain: Decibels, pieces: [Measured], peak_limit: Level) -> Bool {
   every piece in pieces {
     if piece.levels.peak is some(peak) { peak + gain <= peak_limit }
   }
@@ -39,7 +39,7 @@ spec fn has_block_above(pieces: [Measured], gate: Decibels) -> Bool {
 
 pub fn choose(pieces: [Measured], goal: Goal) -> Adjustment {
   // No measured peak ends up past the limit.
-  claim is_safe(result.gain, pieces, goal.peak_limit)
+  claim keeps_peaks_within(result.gain, pieces, goal.peak_limit)
 
   // The audio is never made louder than was asked, and is only quieter if a peak is at the limit.
   claim if result.overall.loudness is some(loudness) and goal.loudness is some(target) {

@@ -50,8 +50,8 @@ pub fn master(edits: Job, settings: Settings, folders: RunFolders) -> Report {
   // No piece is processed before all are measured, or with a gain that's too much for any that it's
   // leveled with.
   claim before Helper.process(_, piece, gain, _) {
-    any Plan.measure_all(_, _) returned measured {
-      gains.is_safe(gain, piece.kept.start, edited, measured, settings.goal.peak_limit)
+    any Plan.measure_all(_, _) returned measurements {
+      gains.is_safe_at(gain, piece.kept.start, edited, measurements, settings.goal.peak_limit)
     }
   }
 
@@ -92,11 +92,11 @@ pub fn master(edits: Job, settings: Settings, folders: RunFolders) -> Report {
   // The levels and the gains are those chosen from the helpers' measurements of the whole edit.
   // Each piece has the gain of the insert that's apart which it's in, or else that of the rest.
   claim if succeeds {
-    any Plan.measure_all(_, _) returned measured {
-      chosen = gains.choose(edited, measured, settings.goal)
-      span.make_up(measured.map(each => each.span), edited.size)
-        and (every each in measured { was_measured(each, edited) })
-        and has_every_answer(measured)
+    any Plan.measure_all(_, _) returned measurements {
+      chosen = gains.choose(edited, measurements, settings.goal)
+      span.make_up(measurements.map(each => each.span), edited.size)
+        and (every each in measurements { was_measured(each, edited) })
+        and has_every_answer(measurements)
         and result.gain_db == chosen.rest.gain
         and result.limited_by_peak == chosen.rest.is_limited_by_peak
         and result.loudness == chosen.rest.overall.loudness
@@ -153,14 +153,14 @@ pub fn master(edits: Job, settings: Settings, folders: RunFolders) -> Report {
   }
 
   spans = division.divide(episode, to_samples(settings.piece, rate), plan.policy.silences)
-  measured = plan.measure_all(spans)
-  chosen = gains.choose(episode, measured, settings.goal)
+  measurements = plan.measure_all(spans)
+  chosen = gains.choose(episode, measurements, settings.goal)
 
   // A span that had to be subdivided for measuring would likely time out again, so it stays apart.
-  processed = plan.process_all(measured.map(each => each.span), chosen, folders)
+  processed = plan.process_all(measurements.map(each => each.span), chosen, folders)
   folders.finish(processed.map(piece => piece.kept))
   joins = joining.list(processed, chosen, folders)
-  proof keeps_the_limit(episode, measured, processed, joins, folders, settings.goal.peak_limit)
+  proof keeps_the_limit(episode, measurements, processed, joins, folders, settings.goal.peak_limit)
   corrected = chapters.correct(edits.chapters, episode, rate)
   Report {
     sample_rate: rate,
@@ -179,19 +179,19 @@ pub fn master(edits: Job, settings: Settings, folders: RunFolders) -> Report {
 // A file only has audio that it's leveled with, so its gain is safe for all of that.
 proof fn keeps_the_limit(
   episode: Timeline,
-  measured: [Finished<Measurement>],
+  measurements: [Finished<Measurement>],
   processed: [Piece],
   joins: [Join],
   folders: RunFolders,
   peak_limit: Level,
 ) {
-  require every each in measured { episode.is_unmixed(each.span) }
+  require every each in measurements { episode.is_unmixed(each.span) }
   require pieces.join_up(processed, episode), joining.describes(joins, processed, folders)
   require every join in joins {
-    gains.is_safe(join.gain_db, join.at, episode, measured, peak_limit)
+    gains.is_safe_at(join.gain_db, join.at, episode, measurements, peak_limit)
   }
 
-  claim every each in measured {
+  claim every each in measurements {
     every join in joins {
       if join.reaches(each.span) and each.outcome.peak is some(peak) {
         peak + join.gain_db <= peak_limit
@@ -217,7 +217,7 @@ fn Plan.measure_all(self, spans: [Span]) -> List<Finished<Measurement>> {
 
   claim if succeeds { has_every_answer(result) }
 
-  measured = pool.complete(spans, @episode.size, @policy, kept => @helper.measure(@piece(kept)))
+  measurements = pool.complete(spans, @episode.size, @policy, kept => @helper.measure(@piece(kept)))
   prove every pool.try_span<Measurement>(kept, _) returned got {
     if got is :done(levels) {
       was_measured(Finished<Measurement> { span: kept, outcome: levels }, @episode)
@@ -233,19 +233,19 @@ fn Plan.measure_all(self, spans: [Span]) -> List<Finished<Measurement>> {
     }
   }
 
-  measured
+  measurements
 }
 
-spec fn was_measured(measured: Finished<Measurement>, episode: Timeline) -> Bool {
+spec fn was_measured(measurements: Finished<Measurement>, episode: Timeline) -> Bool {
   any Helper.measure(_, piece) returned :done(levels) {
-    piece.plays(episode, measured.span) and levels == measured.outcome
+    piece.plays(episode, measurements.span) and levels == measurements.outcome
   }
 }
 
-spec fn has_every_answer(measured: [Finished<Measurement>]) -> Bool {
+spec fn has_every_answer(measurements: [Finished<Measurement>]) -> Bool {
   every Helper.measure(_, piece) returned answer {
     if answer is :done(levels) {
-      any each in measured { each.span == piece.kept and each.outcome == levels }
+      any each in measurements { each.span == piece.kept and each.outcome == levels }
     }
   }
 }

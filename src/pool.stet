@@ -58,17 +58,17 @@ pub fn complete<T: Copy + Owned, E>(
   // Each outcome is the one that its span got, and none is left out.
   claim if succeeds { are_the_outcomes<T>(result) }
 
-  plan = Schedule.new(spans, size)
+  schedule = Schedule.new(spans, size)
   (scheduled, by_worker) = Queue<Span>.new(policy.workers).with_handle(orders => {
     Queue<Ended>.new(policy.workers).with_handle(
       reports => tasks.all(
-        () => coordinate(plan, policy, orders, reports),
+        () => coordinate(schedule, policy, orders, reports),
         () => tasks.map_index(policy.workers, _ => take_orders(orders, reports, attempt)),
       )
     )
   })
 
-  all = by_worker.flat_map(own => own)
+  all = by_worker.flat_map(each => each)
   prove are_the_outcomes<T>(all)
   finished = all.sorted_by(each => each.span.start)
   if finished.map(each => each.span) != scheduled { panic("each span was done exactly once") }
@@ -104,29 +104,29 @@ fn take_orders<T: Copy + Owned, E>(
 // Only this task touches the schedule. It orders a span only when a worker is free, so that the
 // schedule can still put new halves first.
 fn coordinate(
-  take plan: Schedule,
+  take schedule: Schedule,
   policy: Policy,
   orders: fn(take queue.Request<Span>) -> queue.Response<Span>,
   reports: fn(take queue.Request<Ended>) -> queue.Response<Ended>,
 ) -> List<Span> {
-  claim if succeeds { span.make_up(result, old plan.size) }
+  claim if succeeds { span.make_up(result, old schedule.size) }
 
   loop {
-    while plan.running < policy.workers and plan.start_next() is some(next) {
+    while schedule.running < policy.workers and schedule.start_next() is some(next) {
       if not queue.put(orders, next) { fail Interrupted {} }
     }
 
-    if plan.running == 0 { break }
+    if schedule.running == 0 { break }
     :ok(ended) = queue.pop(reports) else fail Interrupted {}
     if ended.timed_out {
       seam = division.halfway(ended.span, policy.shortest, policy.silences)
         else fail TooSlow { span: ended.span }
-      plan.subdivide(ended.span, seam)
+      schedule.subdivide(ended.span, seam)
     } else {
-      plan.finish(ended.span)
+      schedule.finish(ended.span)
     }
   }
 
   queue.close(orders)
-  plan.finished_spans() else panic("no span is waiting or running")
+  schedule.finished_spans() else panic("no span is waiting or running")
 }
