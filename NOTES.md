@@ -1,6 +1,8 @@
 # Notes
 
 ## Rules that must always hold
+Comments in src/ refer to these by number.
+
 1. After the overlaps are trimmed, every sample that I kept is in my episode exactly once and in
    order, and nothing that I cut is, however the pieces were subdivided.
 2. No measured peak is pushed past my limit, whichever gain its piece gets, even one in a piece that

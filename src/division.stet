@@ -5,7 +5,8 @@ import ./timeline { Timeline }
 
 // Returns the job's silences as ascending spans of the episode, without what was cut of them.
 pub fn silences_in(episode: Timeline, edits: Job) -> List<Span> {
-  // Something else plays between any two, so silence that plays unbroken counts as one.
+  // Rule 12 in NOTES.md: something else plays between any two, so silence that plays unbroken
+  // counts as one.
   claim span.are_separate(result)
 
   // Merging them first too keeps those that overlap from being located again and again.

@@ -19,7 +19,9 @@ claim before print(printed) {
   any mastering.master(_, _, _) returned report { identical(printed, report) }
 }
 
-// A run only removes things by way of the folders that it made, and runs nothing but helpers.
+// Rule 6 in NOTES.md: no run harms another's pieces.
+//
+// A run only removes things by way of the folders that it made.
 claim before RunFolders.remove(removed) {
   any RunFolders.create_in(_, _) returned made { identical(made, removed) }
 }
@@ -32,6 +34,7 @@ claim before RunFolders.finish(finished, _) {
   any RunFolders.create_in(_, _) returned made { identical(made, finished) }
 }
 
+// It changes files in no other way.
 claim never uses files except [
   files.read,
   RunFolders.create_in,
@@ -46,6 +49,7 @@ claim never uses files except [
 claim never uses io.remove_tree except [RunFolders.create_in, run_folders.RunFolders.remove_work]
 claim never uses io.Folder.remove_tree except [run_folders.RunFolders.remove_work]
 
+// It runs nothing but helpers.
 claim never uses programs except [helper.Helper.measure, helper.Helper.process]
 
 // How long it may take to stop the helpers and remove their pieces.
@@ -137,15 +141,16 @@ fn run(options: Options) -> u8 {
     result == 0 or RunFolders.remove(made) called
   }
 
-  // What's mastered is the job that was read, with its names located from where it was read, and
-  // with the target and the limit that were given.
+  // Rule 7: what's mastered is the job that was read, with its names located from where it was
+  // read, and with the target and the limit that were given.
   claim before mastering.master(edits, settings, _) {
     (any job.parse(_) returned parsed { edits == parsed.located_at(options.job_file.text()) })
       and settings.goal.peak_limit == options.peak_limit
       and settings.goal.loudness == options.loudness
   }
 
-  // Every file in a named run's joining list is in the folder of that name, directly inside --out.
+  // Rule 10: every file in a named run's joining list is in the folder of that name, directly inside
+  // --out.
   claim before print(report) {
     if options.name is some(name) {
       out = options.out.setting().trim_suffix("/")

@@ -40,22 +40,45 @@ pub data Report {
 
 pub Report is Json { writes_null = true }
 
+spec fn Report.shows(self, chosen: Gains) -> Bool {
+  @gain_db == chosen.rest.gain
+    and @limited_by_peak == chosen.rest.is_limited_by_peak
+    and @loudness == chosen.rest.overall.loudness
+    and @peak == chosen.rest.overall.peak
+    and @leveled_inserts == chosen.inserts
+}
+
 // What measuring and processing have in common.
 data Plan { episode: Timeline, helper: Helper, policy: Policy, overlap: Size }
 
 // Leaves the processed pieces in the run's own folder.
+//
+// Its claims are in the order of the numbered rules in NOTES.md. Those for rules 6 and 7 are in
+// main.stet, and rules 8 and 11 have none. The one for rule 12 is on `division.silences_in`.
 pub fn master(edits: Job, settings: Settings, folders: RunFolders) -> Report {
   spec edited = Timeline.of(edits)
 
-  // No piece is processed before all are measured, or with a gain that's too much for any that it's
-  // leveled with.
-  claim before Helper.process(_, piece, gain, _) {
-    any Plan.measure_all(_, _) returned measurements {
-      gains.is_safe_at(gain, piece.kept.start, edited, measurements, settings.goal.peak_limit)
+  // Rule 1: every kept sample plays once, in order. `Timeline.of` claims that of `edited`.
+  //
+  // The joining list describes pieces that the helper finished with the listed gains. Once they're
+  // trimmed, they play `edited` sample for sample, each from the position that's listed.
+  claim if succeeds {
+    any Plan.process_all(_, _, _, _) returned processed {
+      pieces.join_up(processed, edited)
+        and joining.describes(result.pieces, processed, folders)
+        and joining.is_seamless(result.pieces, edited.size)
+        and every i, piece in processed { was_finished(piece, result.pieces[i].gain_db, folders) }
     }
   }
 
-  // No peak that any helper reported is put past the limit in a file that has any of that audio.
+  // The report has the episode's length, and the job's sample rate.
+  claim if succeeds {
+    result.samples == edited.size and result.sample_rate == edits.sample_rate
+  }
+
+  // Rule 2: no measured peak is pushed past the limit.
+  //
+  // That holds for every peak that a helper reported, in every file that has any of that audio.
   claim if succeeds {
     every Helper.measure(_, piece) returned answer {
       if answer is :done(levels) and levels.peak is some(peak) {
@@ -66,64 +89,59 @@ pub fn master(edits: Job, settings: Settings, folders: RunFolders) -> Report {
     }
   }
 
-  // No helper is given an insert that's apart along with anything else, even if it then times out.
-  claim before Helper.measure(_, piece) { piece.is_unmixed(edited) }
-  claim before Helper.process(_, piece, _, _) { piece.is_unmixed(edited) }
-
-  // The joining list describes pieces that the helper finished with the listed gains. Once they're
-  // trimmed, they play the edit sample for sample, each from the position that's listed.
+  // Rule 3: a chapter mark moves to the next kept sample. `chapters.correct` claims that of
+  // `moved`.
   claim if succeeds {
-    any Plan.process_all(_, _, _, _) returned processed {
-      pieces.join_up(processed, edited)
-        and joining.describes(result.pieces, processed, folders)
-        and joining.is_seamless(result.pieces, edited.size)
-        and every i, piece in processed { was_finished(piece, result.pieces[i].gain_db, folders) }
+    moved = chapters.correct(edits.chapters, edited, edits.sample_rate)
+    result.chapters == moved.chapters and result.dropped_chapters == moved.dropped
+  }
+
+  // Rule 4: the whole episode is measured first, and all of the rest gets one gain.
+  //
+  // Even in a run that fails, a piece is only processed once the measuring is over, and with a gain
+  // that keeps rule 2 for all that it's leveled with.
+  claim before Helper.process(_, piece, gain, _) {
+    any Plan.measure_all(_, _) returned measurements {
+      gains.is_safe_at(gain, piece.kept.start, edited, measurements, settings.goal.peak_limit)
     }
   }
 
-  claim if succeeds {
-    every join in result.pieces { folders.is_parent_of(join.file) }
-  }
-
-  claim if succeeds {
-    result.samples == edited.size and result.sample_rate == edits.sample_rate
-  }
-
-  // The levels and the gains are those chosen from the helpers' measurements of the whole edit.
-  // Each piece has the gain of the insert that's apart which it's in, or else that of the rest.
+  // The gains are chosen from all of the helpers' measurements, which cover the whole episode. Each
+  // piece has the gain of the insert that's apart which it's in, or else that of the rest.
   claim if succeeds {
     any Plan.measure_all(_, _) returned measurements {
       chosen = gains.choose(edited, measurements, settings.goal)
       span.make_up(measurements.map(each => each.span), edited.size)
         and (every each in measurements { was_measured(each, edited) })
         and has_every_answer(measurements)
-        and result.gain_db == chosen.rest.gain
-        and result.limited_by_peak == chosen.rest.is_limited_by_peak
-        and result.loudness == chosen.rest.overall.loudness
-        and result.peak == chosen.rest.overall.peak
-        and result.leveled_inserts == chosen.inserts
+        and result.shows(chosen)
         and every join in result.pieces { chosen.gives(join.at, join.gain_db) }
     }
   }
 
-  // The chapters are the job's marks, moved for the edit.
-  claim if succeeds {
-    moved = chapters.correct(edits.chapters, edited, edits.sample_rate)
-    result.chapters == moved.chapters and result.dropped_chapters == moved.dropped
-  }
+  // The gains can't change partway through, since one call of `process_all` does all the
+  // processing.
+  claim never uses Helper.process except [Plan.process_all]
+  claim Plan.process_all.calls.size <= 1
 
-  // A piece's file is only looked for once the helper says that it's written, and is only removed
-  // if the helper timed out on it.
+  // Rule 5: there's only a joining list if all of its pieces are finished, and in the run's folder.
+  // That they're finished is the last part of rule 1's first claim.
+  //
+  // A helper is only ever told to write in the work folder, which rule 6 relies on too.
+  claim before Helper.process(_, piece, _, file) { file == folders.work_path(piece.kept) }
+
+  // A piece's file is only collected once the helper says that it's written.
   claim before RunFolders.collect(_, kept) {
     any Helper.process(_, piece, _, _) returned :done(_) { piece.kept == kept }
   }
 
+  // A piece's file is only discarded if the helper timed out on it.
   claim before RunFolders.discard(_, kept) {
     any Helper.process(_, piece, _, _) returned :timed_out { piece.kept == kept }
   }
 
-  // There's only a report if, once the last piece was in the folder, that still had its name, and
-  // every piece was still a file there.
+  // After the last piece was collected, the run's folder was still at its path, and every piece was
+  // still a file there.
   claim before RunFolders.collect(_, _) { RunFolders.finish never called }
   claim if succeeds {
     RunFolders.finish(folders) returned _
@@ -132,12 +150,16 @@ pub fn master(edits: Job, settings: Settings, folders: RunFolders) -> Report {
       }
   }
 
-  // A helper is only ever told to write in the work folder.
-  claim before Helper.process(_, piece, _, file) { file == folders.work_path(piece.kept) }
+  // Rule 9: an insert that's apart shares no piece, even one that then times out. `gains.choose`
+  // claims that it shares no measurements.
+  claim before Helper.measure(_, piece) { piece.is_unmixed(edited) }
+  claim before Helper.process(_, piece, _, _) { piece.is_unmixed(edited) }
 
-  // Every piece gets one of the gains that `process_all` is given once.
-  claim never uses Helper.process except [Plan.process_all]
-  claim Plan.process_all.calls.size <= 1
+  // Rule 10: every listed file is in the run's folder. `run`, in main.stet, claims that this is the
+  // folder that the user named.
+  claim if succeeds {
+    every join in result.pieces { folders.is_parent_of(join.file) }
+  }
 
   rate = edits.sample_rate
   episode = Timeline.of(edits)
