@@ -44,7 +44,7 @@ test "the silences are found wherever the model plays them" (sketch: Sketch) {
     expect silences.any(silence => silence.has(position)) == model.is_silent(edits, sample)
   }
 
-  for i in 1..silences.size { expect silences[i - 1].end <= silences[i].start }
+  for i in 1..silences.size { expect silences[i - 1].end < silences[i].start }
 }
 
 test "a seam is in a silence whenever one is in reach" (sketch: Sketch) {

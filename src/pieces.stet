@@ -77,17 +77,20 @@ pub fn to_join(episode: Timeline, finished: [Finished<Piece>]) -> List<Piece> {
   claim identical(result, finished.map(each => each.outcome))
   claim if play_their_spans(finished, episode) { join_up(result, episode) }
 
-  var pieces = List<Piece>()
-  for i, each in finished {
-    invariant identical(pieces, finished[..i].map(done => done.outcome))
-    invariant if play_their_spans(finished, episode) and i > 0 {
-      finished[i - 1].span.end <= episode.samples().size == episode.size
-        and pieces.flat_map(piece => piece.trimmed())
-          == episode.samples()[..finished[i - 1].span.end]
-    }
+  proof prefix_joins_up(episode, finished, finished.size)
+  finished.map(each => each.outcome)
+}
 
-    pieces.push(each.outcome)
+// Once they're trimmed, the first `count` pieces play the episode as far as the last of them ends.
+proof fn prefix_joins_up(episode: Timeline, finished: [Finished<Piece>], count: Int) {
+  require span.make_up(finished.map(each => each.span), episode.size), 1 <= count <= finished.size
+
+  spec end = finished[count - 1].span.end
+  claim if play_their_spans(finished, episode) {
+    end <= episode.samples().size == episode.size
+      and finished[..count].map(each => each.outcome).flat_map(piece => piece.trimmed())
+        == episode.samples()[..end]
   }
 
-  pieces
+  if count > 1 { prefix_joins_up(episode, finished, count - 1) }
 }

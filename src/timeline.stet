@@ -205,13 +205,20 @@ pub spec fn Timeline.is_border(self, position: Int) -> Bool {
     or any each in @apart { position == each.span.start or position == each.span.end }
 }
 
+// Returns the index in `apart` of the first insert that hasn't ended by `position`, which is past
+// the last if they all have, and whether it's playing there.
+fn Timeline.next_apart(self, position: Size) -> (Size, Bool) {
+  next = @apart.partition_point(each => each.span.end <= position)
+  (next, @apart.get(next) is some(each) and each.span.has(position))
+}
+
 // Returns the index in `apart` of the insert that plays at `position`, or none if the rest does.
 pub fn Timeline.find_apart(self, position: Size) -> Size? {
   claim if result is some(found) { found < @apart.size }
   claim every i, each in @apart { each.span.has(position) == (result == i) }
 
-  next = @apart.partition_point(each => each.span.end <= position)
-  if @apart.get(next) is some(each) and each.span.has(position) { next } else { none }
+  (next, is_playing) = @next_apart(position)
+  if is_playing { next } else { none }
 }
 
 // Returns the insert that's apart, or the unbroken run of the rest, that plays at `position`.
@@ -220,8 +227,8 @@ pub fn Timeline.stretch_at(self, position: Size) -> Span {
   claim result.has(position) and result.end <= @size and @is_unmixed(result)
   claim @is_border(result.start) and @is_border(result.end)
 
-  next = @apart.partition_point(each => each.span.end <= position)
-  if @apart.get(next) is some(each) and each.span.has(position) { return each.span }
+  (next, is_playing) = @next_apart(position)
+  if is_playing { return @apart[next].span }
   Span {
     start: if next == 0 { 0 } else { @apart[next - 1].span.end },
     end: if next == @apart.size { @size } else { @apart[next].span.start },
