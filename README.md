@@ -1,15 +1,26 @@
 # Episode mastering in pieces
 
-Splits a podcast edit into overlapping pieces for parallel measuring and leveling, then accounts for
-every sample when putting them back together.
+This command brings an edited podcast episode to the loudness that you want. It splits the episode
+into overlapping pieces, so that several can be worked on at once, and accounts for every sample
+when they're put back together.
 
-It maps out the edited timeline, divides it near the silences that you supply, and has a helper
-program measure the pieces, several at a time. Then it chooses one gain for the talk, and one for
-each insert that's leveled apart, has the pieces processed, and prints a joining list and the
-corrected chapter times. A piece that times out is subdivided. Only the helper touches audio.
+You give it a *job*, which names a recording and lists its cuts, inserts, chapter marks and
+silences. It divides the edited episode near the silences, and has a *helper* measure each piece.
+The helper is a program that you supply, and is the only one that touches audio. Then the command
+chooses a gain, has the helper apply it to each piece, and subdivides any piece that times out. It
+prints a report with the corrected chapter times and a *joining list*, which says how to put the
+pieces together.
 
-## Running it
-Build it with `stet build`, which writes tmp/main. Describe the edit in job.json:
+## An example
+You need `stet` and Python 3. From the top of this checkout, build the program as tmp/main, and make
+three WAV files of test tones in example/:
+
+```sh
+stet build
+example/make_audio.py
+```
+
+The job is already in example/job.json:
 
 ```json
 {
@@ -25,25 +36,139 @@ Build it with `stet build`, which writes tmp/main. Describe the edit in job.json
 }
 ```
 
+It cuts five seconds from a one-minute recording, adds an intro that's kept as it is, and adds an ad
+that's brought to -18 LUFS by itself. The talk gets the default loudness, which is -16 LUFS.
+
 Positions count samples of the unedited recording, from 0, and an `end` isn't included. The four
-lists are optional and may be in any order. An insert plays just before the sample `at`. Here the
-intro is kept as it is, and the ad is brought to -18 LUFS by itself.
+lists are optional and may be in any order. An insert plays just before the sample `at`.
 
-File names start from the job's folder. The helper gets JOB as you typed it, up to its last `/`,
-followed by the name. Nothing is tidied or looked up, so `../intro.wav` in ep2/job.json becomes
-`ep2/../intro.wav`. A name is passed on as it is if it begins with `/` or contains `://`, or if JOB
-has no `/` or is piped in, which means that it's `/dev/stdin` or begins with `/dev/fd/` or
-`/proc/self/fd/`. `--helper` and `--out` start from the working folder.
+Master it with the example helper, in pieces of about 30 seconds:
 
-    tmp/main job.json --helper example/helper.py --out pieces --name ep12 --piece 30s \
-      > episode.new && mv episode.new episode.json
+```sh
+tmp/main example/job.json --helper example/helper.py --out tmp/pieces --name ep12 --piece 30s \
+  > tmp/episode.new && mv tmp/episode.new tmp/episode.json
+```
 
-The shell empties the file after `>` before the run starts. So the joining list goes to episode.new,
-and only replaces episode.json if the run succeeds.
+The shell empties the file after `>` before the run starts. So the report goes to episode.new, and
+only replaces episode.json if the run succeeds. The pieces are now in tmp/pieces/ep12, which you
+have to remove before you run this again. Look at the report:
+
+```sh
+cat tmp/episode.json
+```
+
+```json
+{
+  "sample_rate": 8000,
+  "samples": 536000,
+  "loudness": -25.40,
+  "peak": -20.76,
+  "gain_db": 9.40,
+  "limited_by_peak": false,
+  "leveled_inserts": [
+    {
+      "file": "example/intro.wav",
+      "at": 0,
+      "samples": 16000,
+      "level": "keep",
+      "loudness": -15.86,
+      "peak": -11.22,
+      "gain_db": 0.00,
+      "limited_by_peak": false
+    },
+    {
+      "file": "example/ad.wav",
+      "at": 416000,
+      "samples": 80000,
+      "level": "own",
+      "loudness": -13.36,
+      "peak": -8.72,
+      "gain_db": -4.64,
+      "limited_by_peak": false
+    }
+  ],
+  "pieces": [
+    {
+      "file": "tmp/pieces/ep12/0-16000.wav",
+      "at": 0,
+      "samples": 16000,
+      "trim_start": 0,
+      "trim_end": 0,
+      "gain_db": 0.00
+    },
+    {
+      "file": "tmp/pieces/ep12/16000-248000.wav",
+      "at": 16000,
+      "samples": 240000,
+      "trim_start": 0,
+      "trim_end": 8000,
+      "gain_db": 9.40
+    },
+    {
+      "file": "tmp/pieces/ep12/248000-416000.wav",
+      "at": 248000,
+      "samples": 176000,
+      "trim_start": 8000,
+      "trim_end": 0,
+      "gain_db": 9.40
+    },
+    {
+      "file": "tmp/pieces/ep12/416000-496000.wav",
+      "at": 416000,
+      "samples": 80000,
+      "trim_start": 0,
+      "trim_end": 0,
+      "gain_db": -4.64
+    },
+    {
+      "file": "tmp/pieces/ep12/496000-536000.wav",
+      "at": 496000,
+      "samples": 40000,
+      "trim_start": 0,
+      "trim_end": 0,
+      "gain_db": 9.40
+    }
+  ],
+  "chapters": [
+    {
+      "at": 96000,
+      "time": "00:00:12.000",
+      "title": "News"
+    }
+  ],
+  "dropped_chapters": []
+}
+```
+
+To join the episode, take the pieces in order, and drop `trim_start` samples from the start of each
+and `trim_end` from its end. Here `at` counts samples of the episode, and `loudness` and `peak` are
+from before the gain. The mark for "News" was inside the cut, so it moved to the next kept sample. A
+mark that has no kept sample after it goes in `dropped_chapters` as the job gave it, with a warning.
 
 `--help` lists the other options, such as `--jobs`, `--timeout`, `--overlap`, `--loudness` and
-`--peak-limit`. Each run writes its pieces in a new folder inside `--out`. The helper can't be
-anywhere inside `--out`, so `--out .` won't do if it's below the working folder.
+`--peak-limit`.
+
+The program exits with 1 if the work failed, 2 for a wrong job or option or a name that's taken, and
+3 if the output was lost.
+
+## Limits
+- Audio that's replaced during a run isn't noticed, and gets the old audio's gain.
+- A job that's reached through a link uses the files beside the link. One that's piped in uses the
+  working folder's.
+- A helper can't use the terminal, so it can't ask for a password.
+- Suspending a run past `--timeout` can time out a helper that was quick.
+- A run can't be resumed.
+
+## File names
+File names start from the job's folder. The helper gets the job's path as you typed it, up to its
+last `/`, followed by the name. Nothing is tidied or looked up, so `../intro.wav` in ep2/job.json
+becomes `ep2/../intro.wav`. A name is passed on as it is if it begins with `/` or contains `://`, or
+if the job's path has no `/` or is piped in, which means that it's `/dev/stdin` or begins with
+`/dev/fd/` or `/proc/self/fd/`. `--helper` and `--out` start from the working folder.
+
+## A run's folders
+Each run writes its pieces in a new folder inside `--out`. The helper can't be anywhere inside
+`--out`, so `--out .` won't do if the helper is below the working folder.
 
 `--name` names that folder, which otherwise gets a random name that begins with `run-`. A name has 1
 to 64 ASCII letters, digits, `-`, `_` or `.`, and begins with a letter or a digit. If anything in
@@ -56,41 +181,12 @@ id, and each piece is moved from there once it's finished. A run removes its wor
 with anything else that the helpers left in it, so an `--out` inside one is refused. A run that's
 killed outright leaves its work folder for you to remove.
 
-The output is like this:
+Once all the pieces are finished, the run looks for each again. If any is no longer a file, it names
+that one, and fails. It doesn't read them, so even an empty file passes.
 
-```json
-{
-  "sample_rate": 8000, "samples": 536000,
-  "loudness": -23.32, "peak": -20.30, "gain_db": 7.32, "limited_by_peak": false,
-  "leveled_inserts": [
-    {"file": "intro.wav", "at": 0, "samples": 16000, "level": "keep",
-     "loudness": -14.00, "peak": -1.06, "gain_db": 0.00, "limited_by_peak": false},
-    {"file": "ad.wav", "at": 416000, "samples": 80000, "level": "own",
-     "loudness": -12.00, "peak": -3.00, "gain_db": -6.00, "limited_by_peak": false}
-  ],
-  "pieces": [
-    {"file": "pieces/ep12/0-16000.wav", "at": 0, "samples": 16000, "trim_start": 0, "trim_end": 0, "gain_db": 0.00},
-    {"file": "pieces/ep12/16000-248000.wav", "at": 16000, "samples": 240000, "trim_start": 0, "trim_end": 8000, "gain_db": 7.32},
-    {"file": "pieces/ep12/248000-416000.wav", "at": 248000, "samples": 176000, "trim_start": 8000, "trim_end": 0, "gain_db": 7.32},
-    {"file": "pieces/ep12/416000-496000.wav", "at": 416000, "samples": 80000, "trim_start": 0, "trim_end": 0, "gain_db": -6.00},
-    {"file": "pieces/ep12/496000-536000.wav", "at": 496000, "samples": 40000, "trim_start": 0, "trim_end": 0, "gain_db": 7.32}
-  ],
-  "chapters": [{"at": 96000, "time": "00:00:12.000", "title": "News"}],
-  "dropped_chapters": []
-}
-```
-
-To join the episode, take the pieces in order, and drop `trim_start` samples from the start of each
-and `trim_end` from its end. Here `at` counts samples of the episode, and `loudness` and `peak` are
-from before the gain.
-
-Once all the pieces are finished, it looks for each again. If any is no longer a file, it names that
-one, and fails. It doesn't read them, so even an empty file passes.
-
-It exits with 1 if the work failed, 2 for a wrong job or option or a name that's taken, and 3 if the
-output was lost. A run that fails or is interrupted removes its folder, so the name is free again.
-But if there are other folders in it, such as another run's, it only removes the files beside them,
-and says that its folder stays.
+A run that fails or is interrupted removes its folder, so the name is free again. But if there are
+other folders in it, such as another run's, it only removes the files beside them, and says that its
+folder stays.
 
 ## Leveling an insert apart
 An insert may have a `level`:
@@ -110,9 +206,9 @@ file. Everything else is *the rest*, which gets one gain from all of its pieces 
 Each insert that's apart is a *stretch* of the episode, and so is each unbroken run of the rest. A
 stretch is divided from its own start, however short it is, and overlap stops at its ends.
 
-The report's own `loudness`, `peak`, `gain_db` and `limited_by_peak` describe the rest, and are null,
-null, 0 and false if there's none. `samples` is the whole episode's. `leveled_inserts` lists the
-inserts that are apart in playing order, each with its `file` as the helper gets it.
+The report's own `loudness`, `peak`, `gain_db` and `limited_by_peak` describe the rest, and are
+null, null, 0 and false if there's none. `samples` is the whole episode's. `leveled_inserts` lists
+the inserts that are apart in playing order, each with its `file` as the helper gets it.
 
 ## Loudness
 The rest has one loudness, and so does each insert that's apart. Pauses are left out, as a meter
@@ -206,9 +302,9 @@ The proofs stop at JSON. Reading the job and the helper's answers, rounding thei
 block of a piece that has none, putting each clip's file name in a request, sending the requests and
 writing the report are tested. So are the options, the choice of silences, the limit on helpers,
 timeouts, signals and stopping the helpers. The tests compare whole runs with a model that works a
-sample at a time, inject faults, join real WAV files, run one job from several folders, race runs for
-one name, take a run's folder or pieces away as it goes, put runs inside each other, and look for
-real processes left behind.
+sample at a time, inject faults, join real WAV files, run one job from several folders, race runs
+for one name, take a run's folder or pieces away as it goes, put runs inside each other, and look
+for real processes left behind.
 
 A proof can't follow the queues between the workers and the schedule. So every run checks that the
 pieces which the workers finished are exactly those in the schedule, and would panic if they

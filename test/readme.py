@@ -5,35 +5,35 @@ import os
 import re
 import shutil
 import subprocess
-import wave
 
-from support import PROGRAM, PROJECT, read_file, write_file
+from support import PROGRAM, PROJECT, read_file
 
 readme = read_file(os.path.join(PROJECT, "README.md"))
-job = re.search(r"```json\n(.*?)```", readme, re.S)[1]
-[command] = re.findall(r"^    tmp/main .*\n(?:    .*\n)*", readme, re.M)
-write_file("job.json", job)
+job, shown = re.findall(r"```json\n(.*?)```", readme, re.S)
+prepare, master, show = re.findall(r"```sh\n(.*?)```", readme, re.S)
+assert job == read_file(os.path.join(PROJECT, "example", "job.json"))
 
-for source in [json.loads(job)["recording"], *json.loads(job)["inserts"]]:
-    with wave.open(source["file"], "wb") as file:
-        file.setparams((1, 2, 8000, 0, "NONE", ""))
-        file.writeframes(b"\0\x10" * source["samples"])
 
+def run(commands):
+    ran = subprocess.run(["sh", "-ec", commands], capture_output=True, text=True, timeout=50)
+    return ran.returncode, ran.stdout + ran.stderr
+
+
+# This is what a fresh checkout has after `stet build`.
+shutil.copytree(os.path.join(PROJECT, "example"), "example", ignore=shutil.ignore_patterns("*.wav"))
 os.mkdir("tmp")
 os.symlink(PROGRAM, "tmp/main")
-os.symlink(os.path.join(PROJECT, "example"), "example")
 
+assert run(prepare.removeprefix("stet build\n")) == (0, "")
+assert run(master) == (0, "")
+assert run(show) == (0, shown)
+pieces = json.loads(shown)["pieces"]
+assert len(pieces) == 5 and all(os.path.isfile(piece["file"]) for piece in pieces)
 
-def run_example():
-    code = subprocess.run(["sh", "-c", command], timeout=50).returncode
-    return code, read_file("episode.json")
+assert run(master)[0] == 2
+assert run(show) == (0, shown), "a run that was refused lost the list"
 
-
-code, listed = run_example()
-pieces = json.loads(listed)["pieces"]
-assert code == 0 and len(pieces) == 5 and all(os.path.isfile(piece["file"]) for piece in pieces)
-assert run_example() == (2, listed), "a run that was refused lost the list"
-
-shutil.move("pieces/ep12", "kept")
-os.remove("ad.wav")
-assert run_example() == (1, listed), "a run that failed lost the list"
+shutil.move("tmp/pieces/ep12", "kept")
+os.remove("example/ad.wav")
+assert run(master)[0] == 1
+assert run(show) == (0, shown), "a run that failed lost the list"
