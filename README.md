@@ -250,30 +250,31 @@ Syncing a piece to disk is the helper's job. Sync the file before you answer, or
 after a run can leave a joining list whose pieces are incomplete. The program syncs the names.
 
 ## What's proved
+The program never reads audio, so it takes on trust the lengths in your job, the helper's
+measurements and what's in each piece's file. The proofs also stop at JSON. They begin with the job
+and the helper's answers once those have been read, and end with the requests and the report before
+those are written.
+
 These hold for the report of any run that succeeds, whichever pieces time out and in whatever order
-they finish. That a run does succeed is only tested. The program never reads audio, so it takes on
-trust the lengths in your job, the helper's measurements and what's in each piece's file.
+they finish:
 
 - Your job is mastered just as it was read, with the rule for file names applied to the recording
-  and every insert. That the rule gives the right name is only tested.
+  and every insert.
 - The episode has each sample that isn't cut exactly once and in order, and none that is. Each
-  insert plays once, whole and at its place. The order of inserts at one place is only tested.
+  insert plays once, whole and at its place.
 - The joining list describes the very pieces that were ordered from the helper. Once they're
   trimmed, they play the episode sample for sample, each from its listed position, and no two share
   a file name.
 - Each file in a named run's joining list is listed as `--out`, then the name, then the piece's own
-  name. A name can't have a `/`, or be `.` or `..`. Which other names are refused, and that a name
-  changes no audio, gain or chapter, are only tested.
+  name. A name can't have a `/`, or be `.` or `..`.
 - A piece is only listed if the helper exited with 0 and answered with the ordered length, and a
-  file was found just afterward. A piece is only thrown away if it timed out. That the right name is
-  looked up, moved or removed is only tested.
+  file was found just afterward. A piece is only thrown away if it timed out.
 - Once the last piece is finished, each listed piece is found to be a file in the run's folder, and
-  that folder is found to still have its name. Telling it from another folder is only tested.
+  that folder is found to still have its name.
 - No piece is processed until every sample is in a measured piece, and each measurement counts for
   the piece that it was made of, at that piece's length.
-- An insert that's apart shares no piece with anything else, even in an overlap. For the halves of a
-  piece that timed out, that's checked on every call, and not proved. Where the seams fall inside a
-  stretch is only tested.
+- As the episode is first divided, an insert that's apart shares no piece with anything else, even
+  in an overlap.
 - `leveled_inserts` has just the inserts that are apart, in playing order. The levels and gain of
   each are chosen from all of its own pieces and no others, and so are those of the rest.
 - Every piece is ordered with the `gain_db` that's listed for it, which is its insert's if that's
@@ -284,28 +285,48 @@ trust the lengths in your job, the helper's measurements and what's in each piec
   then it puts that peak at the limit and says `limited_by_peak`. What's kept, or has no loudness,
   is only changed to bring a peak down to the limit.
 - The rest, or an insert that's apart, has a loudness if, and only if, one of its blocks is above
-  -70. The figure itself, and that equally long blocks give the same gain however they're divided,
-  are only tested.
+  -70.
 - A chapter mark lands on the first kept sample at or after it, or is reported as dropped if there's
-  none. Writing that position as a time, and the chapters' order, are only tested.
+  none.
 
-A run starts by making a new folder, and is refused if the name is taken. It only succeeds once its
-output has been written, and then it keeps the folder. If it fails, it tries to remove the folder,
-unless it panics. The exit codes, that this is the folder which the report names, and that it's
-really gone after a failure are only tested.
+These hold for every run:
 
-Only the work folder is ever removed with all that's below it. That runs and their helpers leave
-each other's pieces alone is only tested, and so is that a synced piece survives a power cut.
+- A run starts by making a new folder, and is refused if the name is taken.
+- It only succeeds once its output has been written, and then it keeps the folder. If it fails, it
+  tries to remove the folder, unless it panics.
+- Only the work folder is ever removed with all that's below it.
 
-## What's only tested or checked
-The proofs stop at JSON. Reading the job and the helper's answers, rounding their levels, making one
-block of a piece that has none, putting each clip's file name in a request, sending the requests and
-writing the report are tested. So are the options, the choice of silences, the limit on helpers,
-timeouts, signals and stopping the helpers. The tests compare whole runs with a model that works a
-sample at a time, inject faults, join real WAV files, run one job from several folders, race runs
-for one name, take a run's folder or pieces away as it goes, put runs inside each other, and look
-for real processes left behind.
+## What's checked as it runs
+Two rules aren't proved, but are checked every time, and a run would panic if either were broken:
 
-A proof can't follow the queues between the workers and the schedule. So every run checks that the
-pieces which the workers finished are exactly those in the schedule, and would panic if they
-weren't.
+- The halves of a piece that timed out don't mix an insert that's apart with anything else.
+- The pieces that the workers finished are exactly those in the schedule. A proof can't follow the
+  queues between them.
+
+## What's only tested
+Everything else is only tested, including that a run succeeds at all.
+
+- **The job.** Tests cover reading the job and the options, that the rule for file names gives the
+  right name, and the order of inserts at one place.
+- **Seams.** Tests cover the choice of silences, and where the seams fall inside a stretch.
+- **Loudness.** Tests cover the figure itself, rounding the helper's levels, making one block of a
+  piece that has none, and that equally long blocks give the same gain however they're divided.
+- **The report.** Tests cover writing it, the chapters' order, writing a chapter's position as a
+  time, and the exit codes.
+- **Helpers.** Tests cover putting each clip's file name in a request, sending the requests, reading
+  the answers, the limit on helpers, timeouts, signals and stopping the helpers.
+- **A run's name.** Tests cover which other names are refused, and that a name changes no audio,
+  gain or chapter.
+- **A run's folder.** Tests cover that the folder which a run makes is the one that its report
+  names, that the run can tell it from another, and that it's really gone after a failure.
+- **The pieces' files.** Tests cover that the right file is looked up, moved or removed, that runs
+  and their helpers leave each other's pieces alone, and that a synced piece survives a simulated
+  power cut.
+
+The tests in src/main.tests and src/scenes/ run the whole program on a simulated machine. They
+compare runs with a model that works a sample at a time, inject faults, take a run's folder or
+pieces away as it goes, and put runs inside each other. The scripts in test/ run the built program.
+They join real WAV files, run one job from several folders, race runs for one name, look for
+processes left behind, and run the example above.
+
+To check the proofs, run `stet prove`. To run all of the tests, run `stet test --scripts`.
