@@ -2,7 +2,8 @@
 """Runs the built program with helpers that start other processes, as real ones do."""
 import sys
 
-from support import expect_success, master, read_file, write_job, write_program, write_shell_helper
+import support
+from support import expect_failure, expect_success, master, read_file, write_program
 
 
 def expect_helper_works(source):
@@ -14,10 +15,10 @@ def expect_helper_works(source):
         assert read_file(piece["file"]) == "audio\n", piece
 
 
-write_job(600)
+support.write_job(600)
 
 # Each helper below leaves its real work to this one.
-write_shell_helper("work")
+support.write_shell_helper("work")
 
 # Python starts a process to track a pool's resources, which ends just after Python does.
 expect_helper_works(f"""#!{sys.executable}
@@ -43,3 +44,7 @@ for last_process in ["sleep 0.5", LEAVE_GROUP]:
 
 expect_helper_works('#!/bin/bash\n./work "$1" > >(sleep 0.5; cat)\n')
 expect_helper_works('#!/bin/bash\ncat > >(sleep 0.5; ./work "$1")\n')
+
+# A helper that fails counts as timed out, if its last process is still running at --timeout.
+write_program("helper", "#!/bin/sh\nsleep 20 &\nexit 3\n")
+expect_failure(master("--timeout", "2s", "--shortest", "1h"), 1, "timed out")
