@@ -289,7 +289,7 @@ they finish:
 - A chapter mark lands on the first kept sample at or after it, or is reported as dropped if there's
   none.
 
-These hold for every run:
+These hold whether or not a run succeeds, once its job and options have been accepted:
 
 - A run starts by making a new folder, and is refused if the name is taken.
 - It only succeeds once its output has been written, and then it keeps the folder. If it fails, it
